@@ -1,0 +1,48 @@
+fn draw(shorts: Shorts, assigned: Contracts, seed: Seed) -> Allocation {
+  require assigned <= shorts.values().sum() <= Int.max_value()
+
+  allocate(shorts, assigned, seed)
+}
+
+const three: Shorts = Map.of_pairs([("ann", 60), ("bob", 30), ("cy", 10)])
+
+// If this fails, seeds that were already recorded no longer give their allocations.
+test "a recorded seed keeps its result" {
+  expect draw(three, 40, 1).values() == [25, 11, 4]
+  expect draw(three, 40, 999_999_999_999_999).values() == [25, 13, 2]
+}
+
+test "assigning nothing or everything leaves no choice" (seed: Seed) {
+  expect draw(three, 0, seed).values() == [0, 0, 0]
+  expect draw(three, 100, seed) == three
+  expect draw(Shorts(), 0, seed).is_empty()
+}
+
+test "the order of the accounts doesn't affect the result" (opens: List<u8>, seed: Seed) {
+  var forward = Shorts(), backward = Shorts()
+  for at, open in opens { forward["account{at}"] = open }
+  for at, open in reverse opens { backward["account{at}"] = open }
+  assigned = forward.values().sum() / 2
+  expect draw(forward, assigned, seed) == draw(backward, assigned, seed)
+}
+
+test "a small assignment is quick to draw from the largest shorts" {
+  shorts: Shorts = Map.of_pairs([("ann", Int.max_value() - 1), ("bob", 1)])
+  expect draw(shorts, 5, 1).values() == [5, 0]
+}
+
+// There are 20 ways to pick 3 of 6 contracts. Each split should come up as often as its ways.
+test "every choice of contracts is equally likely" {
+  shorts: Shorts = Map.of_pairs([("ann", 1), ("bob", 3), ("cy", 2)])
+  ways = [("0 1 2", 3), ("0 2 1", 6), ("0 3 0", 1), ("1 0 2", 1), ("1 1 1", 6), ("1 2 0", 3)]
+  var seen = Map<Text, Int>()
+  for seed in 0..20_000 {
+    seen.increment(draw(shorts, 3, seed).values().map(n => "{n}").join(" "))
+  }
+
+  expect seen.size == ways.size
+  for (split, count) in ways {
+    // Four standard deviations.
+    expect (seen[split] - 1000 * count).abs() < 4 * (50 * count * (20 - count)).isqrt()
+  }
+}
