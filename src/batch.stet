@@ -1,0 +1,87 @@
+// Reads a batch from its two CSV files.
+import csv
+import ./positions { Assignment, Contracts, Shorts }
+
+// An option series, with an assignment for each member that has to deliver in it.
+pub data Series { name: Text, assignments: List<Assignment> }
+
+// Names go into the lines of a program's input, where a space or a line break would change what's
+// meant. A member's name is also the file name of its program.
+type SeriesName = Text where is_printable(it), "can't be blank or have control characters"
+type AccountName = Text where is_word(it), "must be one word"
+type MemberName = Text where is_word(it) and is_file_name(it), "must be one word, and a file name"
+
+fn is_printable(name: Str) -> Bool {
+  not name.is_blank() and not name.chars.any(c => c.is_unsafe_to_print() or c is '\t' | '\n' | '\r')
+}
+
+fn is_word(name: Str) -> Bool { is_printable(name) and not name.chars.any(c => c.is_space()) }
+fn is_file_name(name: Str) -> Bool { not name.has('/') and name != "." and name != ".." }
+
+data AssignmentRow is csv.Csv { series: SeriesName, member: MemberName, contracts: Contracts }
+
+data ShortRow is csv.Csv {
+  series: SeriesName,
+  member: MemberName,
+  account: AccountName,
+  contracts: Contracts,
+}
+
+pub data Invalid { message: Text }
+
+// Every member's open shorts, by series and member.
+pub type OpenShorts = Map<(Text, Text), Shorts>
+
+pub fn read_shorts(text: Str) -> OpenShorts {
+  var all = OpenShorts()
+  each_row<ShortRow>(text, (line, row) => {
+    edit shorts = all.get_or_insert((row.series, row.member), Shorts())
+    if shorts.has(row.account) {
+      fail Invalid { message: "line {line}: {row.account} already has a short in {row.series}" }
+    }
+
+    shorts[row.account] = row.contracts
+  })
+
+  all
+}
+
+// Returns the series in the order that they first appear.
+pub fn read_assignments(text: Str, take open_shorts: OpenShorts) -> List<Series> {
+  var by_series = Map<Text, List<Assignment>>(), seen = Set<(Text, Text)>()
+  each_row<AssignmentRow>(text, (line, row) => {
+    AssignmentRow { series, member, contracts } = row
+    if not seen.add((series, member)) {
+      fail Invalid { message: "line {line}: {member} already has an assignment in {series}" }
+    }
+
+    shorts = open_shorts.swap_remove((series, member)) else Shorts()
+    assignment = Assignment.of(member, contracts, shorts)
+      else fail Invalid { message: "line {line}: {member}'s shorts are too large to add up" }
+    by_series.get_or_insert(series, []).push(assignment)
+  })
+
+  by_series.map((name, assignments) => Series { name, assignments })
+}
+
+fn each_row<Row: csv.Csv + Owned>(text: Str, handle: fn(Int, Row) fails Invalid) {
+  {
+    var reader = csv.named_reader(text, ',')
+    reader.rename_columns(name => name.trim())
+
+    // Decoding a row would notice this too, but a file that's empty by mistake has no rows.
+    for column in csv.column_names<Row>() {
+      if not reader.names.has(column) { fail Invalid { message: "there's no column {column}" } }
+    }
+
+    while reader.next() {
+      handle(reader.line, reader.decode<Row>(csv.RecordOptions { trim_cells: true }))
+    }
+  } catch e {
+    fail match e {
+      Invalid(invalid) => invalid
+      csv.ParseError(cause) => Invalid { message: "{cause}" }
+      csv.RecordError(cause) => Invalid { message: "{cause}" }
+    }
+  }
+}

@@ -1,0 +1,55 @@
+const assignments_header = "series,member,contracts\n"
+const shorts_header = "series,member,account,contracts\n"
+
+fn read_batch(assignments: Str, shorts: Str) -> List<Series> {
+  read_assignments(assignments_header + assignments, read_shorts(shorts_header + shorts))
+}
+
+fn problem_with(assignments: Str = "", shorts: Str = "") -> Text {
+  _ = read_batch(assignments, shorts) catch e { return e.message }
+  "none"
+}
+
+test "each assignment gets only its own member's shorts in its own series" {
+  batch = read_batch(
+    "B,M1,1\nA,M2,2\nB,M2,3\n",
+    "B,M1,zed,5\nA,M1,ann,6\nB,M1,ann,7\nA,M2,ann,8\nC,M2,bob,9\n",
+  )
+  found = batch.flat_map(series => series.assignments.map(assignment => {
+    shorts = assignment.shorts.map((account, open) => "{account}={open}").join(",")
+    "{series.name} {assignment.member} {assignment.contracts} [{shorts}]"
+  }))
+
+  expect found == ["B M1 1 [zed=5,ann=7]", "B M2 3 []", "A M2 2 [ann=8]"]
+}
+
+test "columns are found by name, and spaces around a cell are dropped" {
+  shorts = read_shorts("note, contracts,account,member,series\r\nx, 5 , ann ,M1, XYZ 50C\r\n")
+  expect shorts == Map.of_pairs([(("XYZ 50C", "M1"), Map.of_pairs([("ann", 5)]))])
+}
+
+test "an empty file isn't an empty batch" {
+  expect read_assignments("", Map()) fails Invalid { message: "there's no column series" }
+  expect read_batch("", "").is_empty()
+}
+
+test "a repeated row is refused" {
+  expect problem_with("A,M1,1\nA,M1,1\n") == "line 3: M1 already has an assignment in A"
+  expect problem_with(shorts: "A,M1,ann,1\nA,M1,ann,2\n") == "line 3: ann already has a short in A"
+}
+
+test "a number that's out of range is refused" {
+  expect problem_with("A,M1,{each("-1", "1.5", "", "9223372036854775808")}\n").contains("contracts")
+  expect problem_with("A,M1,1\n", "A,M1,ann,9223372036854775807\nA,M1,bob,1\n")
+    == "line 2: M1's shorts are too large to add up"
+}
+
+test "a member's name can't lead out of the folder of programs" {
+  expect problem_with("A,{each("../M1", "/bin/sh", "..", ".", "")},1\n").contains("a file name")
+}
+
+test "a name can't add words or lines to a program's input" {
+  expect problem_with("\"A\nassigned 9\",M1,1\n").contains("control characters")
+  expect problem_with(shorts: "A,M1,\"ann{each(" ", "\t", "\n", "\u{a0}")}9\",1\n")
+    .contains("one word")
+}
