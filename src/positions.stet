@@ -1,4 +1,5 @@
 // What a member has to deliver, and the customers' short positions that it may come from.
+import json { Json }
 
 pub type Contracts = Int where it >= 0
 
@@ -15,6 +16,8 @@ pub type Assignment {
   pub readonly shorts: Shorts,
 }
   claim @shorts.values().sum() <= Int.max_value()
+
+pub Assignment is Json
 
 // Returns none if the shorts add up to more than an Int can hold.
 pub fn Assignment.of(take member: Text, contracts: Contracts, take shorts: Shorts) -> Assignment? {
