@@ -1,0 +1,71 @@
+import exec { FakeExec, FakeStreams, Script, Scripts }
+import system { FakeLog }
+import ./samples { assignment_of }
+
+with Exec, Scripts = FakeExec.new(), Net = FakeStreams.new(), Log = FakeLog.new()
+
+fn run(members: [Str], max_running: Int = 8) -> List<Ending> {
+  jobs = members.map(member => Job { series: "A", assignment: assignment_of(7, member) })
+  run_all(jobs, Options { folder: "/bin", max_running, timeout: 30s })
+}
+
+fn answered(output: Str) -> Ending { :answered(output.bytes) }
+
+test "a program is fed its assignment, and its output is collected" {
+  steps: List<exec.ScriptStep> = [:read_to_end, :stdout("ann "), :stderr("hm"), :stdout("7\n")]
+  Exec.register("/bin/M1", Script { steps })
+  expect run(["M1"]) == [answered("ann 7\n")]
+  expect Exec.stdin_of(0) == "series A\nmember M1\nassigned 7\nshort ann 6\nshort bob 4\n"
+  expect Log.lines.is_empty()
+}
+
+test "programs run at the same time, up to the limit, and their outputs stay apart" {
+  members = ["M1", "M2", "M3", "M4"]
+  for member in members {
+    Exec.register("/bin/{member}", Script { steps: [:stdout(member), :sleep(20s), :stdout("!")] })
+  }
+
+  // A program's time doesn't start until its turn does.
+  (max_running, seconds) = each((1, 80), (2, 40), (4, 20))
+  began = Clock.monotonic()
+  expect run(members, max_running) == members.map(member => answered("{member}!"))
+  expect (Clock.monotonic() - began).seconds() == seconds
+}
+
+test "a program that's too slow is killed and logged, even if it has answered" {
+  steps: List<exec.ScriptStep> = [:stdout("ann 6\nbob 1\n"), :stderr("thinking\n"), :sleep(1h)]
+  Exec.register("/bin/M1", Script { steps, ignores_signals: true })
+  Exec.register("/bin/M2", Script { steps: [:sleep(29s), :stdout("ok")] })
+  expect run(["M1", "M2"]) == [:failed("timed out after 30s"), answered("ok")]
+  expect Exec.signals.has(:kill)
+  expect Log.lines
+    == [`warn: program failed series="A" member="M1" cause="timed out after 30s" stderr="thinking"`]
+}
+
+test "a program that crashes has failed, even if it has answered" {
+  Exec.register("/bin/M1", Script { steps: [:stdout("ann 6\nbob 1\n")], code: 3 })
+  expect run(["M1"]) == [:failed("crashed with exit code 3")]
+}
+
+test "a program that writes too much is stopped at once" {
+  Exec.register("/bin/M1", Script { steps: [:stdout("\n".repeat(70_000)), :sleep(1h)] })
+  began = Clock.monotonic()
+  expect run(["M1"]) == [:failed("output rejected: it's too long")]
+  expect Clock.monotonic() - began < 1s
+}
+
+test "a program that can't be started isn't blamed" {
+  Exec.register("/bin/M2", Script { runnable: false })
+  expect run(["M1", "M2"]) == [
+    :incomplete("its program can't be started: no such file or folder"),
+    :incomplete("its program can't be started: it isn't executable"),
+  ]
+}
+
+test "a cancel keeps the answers so far, and blames nobody" {
+  Exec.register("/bin/M1", Script { steps: [:sleep(10s), :stdout("ok")] })
+  endings = tasks.cancel_when(() => run(["M1", "M1", "M1"], 1), () => { _ = tasks.sleep(15s) })
+  interrupted = Ending.incomplete("the run was interrupted")
+  expect endings == [answered("ok"), interrupted, interrupted]
+  expect Exec.calls.size == 2
+}
