@@ -1,0 +1,92 @@
+// Turns the way that each member's program ended into a series that's finalized or held back.
+import logging
+import ./batch { Series }
+import ./lottery
+import ./positions { Assignment }
+import ./programs { Ending }
+import ./results { Finalization, Finalized, Results, covers }
+import ./shares { Fallback, Share }
+
+spec fn can_allocate(assignment: Assignment, ending: Ending) -> Bool {
+  assignment.contracts <= assignment.shorts.values().sum() and ending is not :incomplete(_)
+}
+
+// `endings` has one item for each of the series' assignments.
+pub fn settle(edit results: Results, series: Series, endings: [Ending]) {
+  require endings.size == series.assignments.size, not results.is_finalized(series.name)
+
+  claim results.series.has(series.name)
+  claim if results.series[series.name] is :finalized(finalized) {
+    covers(finalized.shares, series.assignments)
+  }
+
+  // A program's timeout, crash or bad output never holds a series back.
+  claim results.is_finalized(series.name)
+    == every i, assignment in series.assignments { can_allocate(assignment, endings[i]) }
+
+  finalization = Finalization.begin(series)
+  var shares = List<Share>(), obstacles = List<Text>()
+  for i, assignment in series.assignments {
+    invariant if obstacles.is_empty() { covers(shares, series.assignments[..i]) }
+    invariant obstacles.is_empty()
+      == every done in 0..i { can_allocate(series.assignments[done], endings[done]) }
+
+    match decide(series.name, assignment, endings[i]) {
+      :allocated(share) => shares.push(share)
+      :blocked(reason) => obstacles.push("{assignment.member}: {reason}")
+    }
+  }
+
+  if obstacles.is_empty() {
+    for share in shares { log_fallback(series.name, share) }
+    results.commit(take finalization, Finalized { at: Clock.now(), shares })
+  } else {
+    for obstacle in obstacles {
+      logging.error("series held back", [("series", "{series.name}"), ("reason", "{obstacle}")])
+    }
+
+    results.hold_back(take finalization, obstacles)
+  }
+}
+
+type Decision = allocated(Share) | blocked(reason: Text)
+
+fn decide(series: Str, assignment: Assignment, ending: Ending) -> Decision {
+  claim (result is :allocated(_)) == can_allocate(assignment, ending)
+  claim if result is :allocated(share) { share.assignment == assignment }
+
+  if not assignment.is_covered() {
+    open = assignment.open_contracts()
+    return :blocked("it's assigned {assignment.contracts} but its customers are short {open}")
+  }
+
+  match ending {
+    :incomplete(reason) => :blocked(reason)
+    :failed(cause) => :allocated(fall_back(assignment, cause))
+    :answered(output) => :allocated(Share.from_output(assignment, output) catch rejection {
+      logging.warn("output rejected", [
+        ("series", "{series}"),
+        ("member", "{assignment.member}"),
+        ("cause", "{rejection.text()}"),
+      ])
+      fall_back(assignment, "output rejected: {rejection}")
+    })
+  }
+}
+
+// The seed is drawn after the program has ended, so that no member can know it in advance.
+fn fall_back(assignment: Assignment, cause: Str) -> Share {
+  proved require assignment.is_covered()
+
+  Share.at_random(assignment, Fallback { cause, seed: Random.below(lottery.seed_count) })
+}
+
+fn log_fallback(series: Str, share: Share) {
+  fallback = share.fallback else return
+  logging.warn("random fallback", [
+    ("series", "{series}"),
+    ("member", "{share.assignment.member}"),
+    ("seed", "{fallback.seed}"),
+    ("cause", "{fallback.cause}"),
+  ])
+}
