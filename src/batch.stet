@@ -46,8 +46,9 @@ pub fn read_shorts(text: Str) -> OpenShorts {
   all
 }
 
-// Returns the series in the order that they first appear.
-pub fn read_assignments(text: Str, take open_shorts: OpenShorts) -> List<Series> {
+// Returns the series in the order that they first appear. Each assignment's shorts are moved out of
+// `open_shorts`.
+pub fn read_assignments(text: Str, edit open_shorts: OpenShorts) -> List<Series> {
   var by_series = Map<Text, List<Assignment>>(), seen = Set<(Text, Text)>()
   each_row<AssignmentRow>(text, (line, row) => {
     AssignmentRow { series, member, contracts } = row

@@ -2,7 +2,8 @@ const assignments_header = "series,member,contracts\n"
 const shorts_header = "series,member,account,contracts\n"
 
 fn read_batch(assignments: Str, shorts: Str) -> List<Series> {
-  read_assignments(assignments_header + assignments, read_shorts(shorts_header + shorts))
+  var open_shorts = read_shorts(shorts_header + shorts)
+  read_assignments(assignments_header + assignments, edit open_shorts)
 }
 
 fn problem_with(assignments: Str = "", shorts: Str = "") -> Text {
@@ -29,7 +30,7 @@ test "columns are found by name, and spaces around a cell are dropped" {
 }
 
 test "an empty file isn't an empty batch" {
-  expect read_assignments("", Map()) fails Invalid { message: "there's no column series" }
+  expect read_shorts("") fails Invalid { message: "there's no column series" }
   expect read_batch("", "").is_empty()
 }
 

@@ -7,12 +7,24 @@ import ./programs { Ending }
 import ./results { Finalization, Finalized, Results, covers }
 import ./shares { Fallback, Share }
 
+// `endings` has one item for each assignment in the batch, in order.
+pub fn settle_all(edit results: Results, all_series: [Series], endings: [Ending]) {
+  claim every series in all_series { results.series.has(series.name) }
+
+  var start = 0
+  for series in all_series {
+    end = start + series.assignments.size
+    settle(edit results, series, endings[start..end])
+    start = end
+  }
+}
+
 spec fn can_allocate(assignment: Assignment, ending: Ending) -> Bool {
   assignment.contracts <= assignment.shorts.values().sum() and ending is not :incomplete(_)
 }
 
 // `endings` has one item for each of the series' assignments.
-pub fn settle(edit results: Results, series: Series, endings: [Ending]) {
+fn settle(edit results: Results, series: Series, endings: [Ending]) {
   require endings.size == series.assignments.size, not results.is_finalized(series.name)
 
   claim results.series.has(series.name)
