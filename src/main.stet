@@ -57,11 +57,14 @@ fn run(options: RunOptions) -> u8 {
     }
   }
 
-  if load(folder) is not none {
-    fail Stop { message: "{folder.display()} already has results" }
+  var results = load(folder) else Results.new()
+  if results.find_conflict(all_series) is some(name) {
+    message = "{folder.display()} is another batch's: it has {name} finalized from other input"
+    fail Stop { message }
   }
 
-  jobs = all_series.flat_map(series => {
+  pending = all_series.filter(series => not results.is_finalized(series.name))
+  jobs = pending.flat_map(series => {
     series.assignments.map(assignment => Job { series: series.name, assignment })
   })
 
@@ -71,8 +74,7 @@ fn run(options: RunOptions) -> u8 {
     timeout: options.timeout,
   })
 
-  var results = Results.new()
-  settling.settle_all(edit results, all_series, endings)
+  settling.settle_all(edit results, pending, endings)
   store.save(folder, results) catch e {
     fail Stop { exit_code: not_saved, message: "the results may not have been saved: {e}" }
   }

@@ -1,5 +1,6 @@
 // These tests run the real main on a simulated machine. The scripts in test/ run real programs.
 import exec { Script }
+import tasks
 import server/scenarios { CommandResult, read_file, run_command, write_file }
 
 with scenarios
@@ -81,5 +82,55 @@ test "damaged results aren't overwritten" {
     write_file("out/results.json", "oops")
     run = run_command(run_batch)
     expect run.exit_code == 2 and run.stderr.contains("are damaged") and saved() == "oops"
+  })
+}
+
+test "a second run retries what was held back, and doesn't draw a finalized series again" {
+  with_batch(() => {
+    install("M1", "nonsense")
+    write_file("s.csv", shorts.replace("dee,5", "dee,1"))
+    expect run_command(run_batch).exit_code == 1
+    (series_a, _) = saved().cut_text(`"B":`)
+
+    write_file("s.csv", shorts)
+    expect run_command(run_batch) == CommandResult { stdout: "2 series finalized, 0 held back\n" }
+    expect series_a.contains("seed") and saved().starts_with(series_a)
+    expect Exec.calls[3..] == [["/bin/M3"]]
+  })
+}
+
+test "a folder with another batch's results is refused" {
+  with_batch(() => {
+    expect run_command(run_batch).exit_code == 0
+    before = saved()
+    (file, text) = each(
+      ("a.csv", assignments.replace("M1,7", "M1,6")),
+      ("a.csv", assignments.replace("A,M2,3\n", "")),
+      ("a.csv", assignments.replace("A,", "C,")),
+      ("a.csv", "{assignments}A,M3,0\n"),
+      ("s.csv", shorts.replace("bob,4", "bob,5")),
+    )
+    write_file(file, text)
+    stderr = "allocate: out is another batch's: it has A finalized from other input\n"
+    expect run_command(run_batch) == CommandResult { exit_code: 2, stderr }
+    expect saved() == before
+  })
+}
+
+test "the same rows in another order are the same batch" {
+  with_batch(() => {
+    expect run_command(run_batch).exit_code == 0
+    write_file("a.csv", "series,member,contracts\nB,M3,2\nA,M2,3\nA,M1,7\n")
+    write_file("s.csv", shorts.replace("A,M1,ann,6\nA,M1,bob,4", "A,M1,bob,4\nA,M1,ann,6"))
+    expect run_command(run_batch).exit_code == 0 and Exec.calls.size == 3
+  })
+}
+
+test "of two runs at once, only one runs the programs" {
+  with_batch(() => {
+    (first, second) = tasks.all(() => run_command(run_batch), () => run_command(run_batch))
+    expect [first.exit_code, second.exit_code].sorted() == [0, 2]
+    expect first.stderr + second.stderr == "allocate: another run is using out\n"
+    expect Exec.calls.size == 3
   })
 }

@@ -24,6 +24,24 @@ pub fn Results.new() -> Results { Results {} }
 
 pub fn Results.is_finalized(self, name: Str) -> Bool { @series.get(name) is some(:finalized(_)) }
 
+// Returns a finalized series that this batch lacks, or has with other assignments or shorts.
+pub fn Results.find_conflict(self, all_series: [Series]) -> Text? {
+  var matched = Set<Text>()
+  for series in all_series {
+    if @series.get(series.name) is some(:finalized(finalized)) and finalized.is_for(series) {
+      matched.add(series.name)
+    }
+  }
+
+  copy @series.keys().first_where(name => @is_finalized(name) and not matched.has(name))
+}
+
+fn Finalized.is_for(self, series: Series) -> Bool {
+  @shares.size == series.assignments.size and series.assignments.all(assignment => {
+    @shares.any(share => share.assignment == assignment)
+  })
+}
+
 // A series that's being finalized. It has to end in `commit` or `hold_back`.
 pub unique type Finalization { pub readonly series: Series } must finish
 
