@@ -1,9 +1,11 @@
 // The command line. README.md describes the commands, their files and their exit codes.
 import cli
 import io
+import sockets
 import system
+import unix
 import ./batch { Series }
-import ./programs { Job }
+import ./programs { Ending, Job }
 import ./results { Results }
 import ./settling
 import ./store
@@ -64,16 +66,7 @@ fn run(options: RunOptions) -> u8 {
   }
 
   pending = all_series.filter(series => not results.is_finalized(series.name))
-  jobs = pending.flat_map(series => {
-    series.assignments.map(assignment => Job { series: series.name, assignment })
-  })
-
-  endings = programs.run_all(jobs, programs.Options {
-    folder: options.programs.path(),
-    max_running: options.jobs,
-    timeout: options.timeout,
-  })
-
+  (endings, signal) = run_programs(pending, options)
   settling.settle_all(edit results, pending, endings)
   store.save(folder, results) catch e {
     fail Stop { exit_code: not_saved, message: "the results may not have been saved: {e}" }
@@ -81,7 +74,25 @@ fn run(options: RunOptions) -> u8 {
 
   held_count = results.series.count((_, outcome) => outcome is :held_back(_))
   Console.print("{results.series.size - held_count} series finalized, {held_count} held back")
+
+  // A shell expects a program to end by the signal that it received.
+  if signal is some(received) { Signals.exit_with_signal(received) }
   if held_count == 0 { 0 } else { needs_attention }
+}
+
+// A signal stops the programs but not the run, which still has to settle every series.
+fn run_programs(all_series: [Series], options: RunOptions) -> (List<Ending>, unix.SignalKind?) {
+  jobs = all_series.flat_map(series => {
+    series.assignments.map(assignment => Job { series: series.name, assignment })
+  })
+
+  limits = programs.Options {
+    folder: options.programs.path(),
+    max_running: options.jobs,
+    timeout: options.timeout,
+  }
+
+  sockets.until_signal([:int, :term, :hup], forever, () => programs.run_all(jobs, limits))
 }
 
 fn read_batch(assignments_file: Path, shorts_file: Path) -> List<Series> {

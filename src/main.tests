@@ -1,7 +1,7 @@
 // These tests run the real main on a simulated machine. The scripts in test/ run real programs.
 import exec { Script }
 import tasks
-import server/scenarios { CommandResult, read_file, run_command, write_file }
+import server/scenarios { CommandResult, read_file, run_command, start_command, write_file }
 
 with scenarios
 
@@ -132,5 +132,18 @@ test "of two runs at once, only one runs the programs" {
     expect [first.exit_code, second.exit_code].sorted() == [0, 2]
     expect first.stderr + second.stderr == "allocate: another run is using out\n"
     expect Exec.calls.size == 3
+  })
+}
+
+test "a signal holds back the unfinished series, and the next run finishes them" {
+  with_batch(() => {
+    install("M3", "dee 2\n", time: 20s)
+    process = start_command(run_batch)
+    _ = tasks.sleep(5s)
+    process.signal(:term)
+    expect process.wait_for_exit(1s) == 143
+    expect process.stdout() == "1 series finalized, 1 held back\n"
+    expect saved().contains("M3: the run was interrupted") and not saved().contains("seed")
+    expect run_command(run_batch) == CommandResult { stdout: "2 series finalized, 0 held back\n" }
   })
 }

@@ -64,3 +64,20 @@ expect_text stderr 'member="killed" cause="crashed with signal 9"'
 expect_text stderr "member=\"stranger\" cause=\"eve isn't one of the member's accounts"
 expect_text stderr "series held back series=\"S-locked\" reason=\"locked: its program can't be started"
 test "$(grep -c 'random fallback .* seed=[0-9]' stderr)" = 6
+
+# SIGTERM holds back what's unfinished, and leaves no program running.
+member stuck 'echo $$ > stuck.pid; exec sleep 600'
+"$PROGRAM" run --assignments assignments.csv --shorts shorts.csv --programs programs \
+  --results results --timeout 60s > stdout 2> stderr &
+runner=$!
+for _ in $(seq 300); do
+  if [ -s stuck.pid ]; then break; fi
+  sleep 0.1
+done
+kill -TERM "$runner"
+code=0
+wait "$runner" || code=$?
+test "$code" = 143
+expect_text stdout '9 series finalized, 2 held back'
+expect_text results/results.json 'stuck: the run was interrupted'
+if kill -0 "$(cat stuck.pid)" 2> /dev/null; then echo "a program is still running"; exit 1; fi
