@@ -7,12 +7,14 @@ import unix
 import ./batch { Series }
 import ./programs { Ending, Job }
 import ./results { Results }
+import ./review
 import ./settling
 import ./store
 
 // Divides assigned option contracts among each clearing member's customers.
 type Command =
-  | run(RunOptions)  // run the members' programs, and finalize each series
+  | run(RunOptions)        // run the members' programs, and finalize each series
+  | review(ReviewOptions)  // list the allocations, and check the random ones against their seeds
 
 data RunOptions {
   assignments: cli.File,   // CSV with the columns series, member and contracts
@@ -21,6 +23,10 @@ data RunOptions {
   results: cli.File,       // where to keep this batch's results
   timeout: Timeout = 30s,  // the time limit for each run of a program
   jobs: Jobs = 4,          // how many programs to run at once
+}
+
+data ReviewOptions {
+  results: cli.File,  // where a run kept its results
 }
 
 type Timeout = Duration where it > 0s, "must be more than 0s"
@@ -34,9 +40,11 @@ RunOptions is cli.Cli {
   timeout as "--timeout DURATION"
 }
 
+ReviewOptions is cli.Cli { results as "--results FOLDER" }
+
 const needs_attention: u8 = 1
 const not_started: u8 = 2
-const not_saved: u8 = 3
+const output_lost: u8 = 3
 
 // A reason to stop, with a message for the operator.
 data Stop { exit_code: u8 = not_started, message: Text }
@@ -45,6 +53,7 @@ fn main() -> u8 {
   command = cli.read<Command>("allocate") catch e { return cli.report(e) }
   match command {
     :run(options) => run(options)
+    :review(options) => print_review(options.results.path())
   } catch stop {
     io.report(stop.exit_code, "allocate: {system.unquoted_line(stop.message)}")
   }
@@ -69,15 +78,24 @@ fn run(options: RunOptions) -> u8 {
   (endings, signal) = run_programs(pending, options)
   settling.settle_all(edit results, pending, endings)
   store.save(folder, results) catch e {
-    fail Stop { exit_code: not_saved, message: "the results may not have been saved: {e}" }
+    fail Stop { exit_code: output_lost, message: "the results may not have been saved: {e}" }
   }
 
-  held_count = results.series.count((_, outcome) => outcome is :held_back(_))
-  Console.print("{results.series.size - held_count} series finalized, {held_count} held back")
+  Console.print(review.summary(results))
 
   // A shell expects a program to end by the signal that it received.
   if signal is some(received) { Signals.exit_with_signal(received) }
-  if held_count == 0 { 0 } else { needs_attention }
+  if results.held_count() == 0 { 0 } else { needs_attention }
+}
+
+fn print_review(folder: Path) -> u8 {
+  results = load(folder) else fail Stop { message: "there are no results in {folder.display()}" }
+  report = review.report(results)
+  io.write_stdout(report.text) catch e {
+    fail Stop { exit_code: output_lost, message: "the report is incomplete: {e}" }
+  }
+
+  if results.held_count() == 0 and report.wrong_draws == 0 { 0 } else { needs_attention }
 }
 
 // A signal stops the programs but not the run, which still has to settle every series.

@@ -16,6 +16,7 @@ const shorts = """
   """
 
 const run_batch = "run --assignments a.csv --shorts s.csv --programs /bin --results out"
+const run_review = "review --results out"
 
 fn install(member: Str, output: Str, time: Duration = 1s) {
   Exec.register("/bin/{member}", Script { steps: [:read_to_end, :sleep(time), :stdout(output)] })
@@ -145,5 +146,78 @@ test "a signal holds back the unfinished series, and the next run finishes them"
     expect process.stdout() == "1 series finalized, 1 held back\n"
     expect saved().contains("M3: the run was interrupted") and not saved().contains("seed")
     expect run_command(run_batch) == CommandResult { stdout: "2 series finalized, 0 held back\n" }
+  })
+}
+
+test "the review shows each allocation, how it was made, and what was held back" {
+  with_batch(() => {
+    install("M1", "ann 6\nbob 1\n")
+    install("M2", "\u{1b}[2J 3\n")
+    write_file("s.csv", shorts.replace("dee,5", "dee,1\nA,M1,nobody,0"))
+    seed = run_command(run_batch).stderr
+      .words()
+      .filter_map(word => word.strip_prefix("seed=")?.to_int())[0]
+    why = "output rejected: \u{fffd}[2J isn't one of the member's accounts in this series"
+    stdout = """
+      A: finalized
+        M1: 7 assigned, allocated by its program
+          account  short  allocated
+          ann          6          6
+          bob          4          1
+          nobody       0          0
+        M2: 3 assigned, allocated at RANDOM with seed {seed} ({why})
+          account  short  allocated
+          cy           3          3
+
+      B: HELD BACK
+        M3: it's assigned 2 but its customers are short 1
+
+      1 series finalized, 1 held back
+
+      """
+    expect run_command(run_review) == CommandResult { exit_code: 1, stdout }
+  })
+}
+
+test "the review notices a random allocation that its seed doesn't give" {
+  with_batch(() => {
+    expect run_command(run_batch).exit_code == 0
+
+    // Passes M1's answer off as a draw. Seed 1 gives ann 4 and bob 3.
+    write_file(
+      "out/results.json",
+      saved().replace(`"ann":3,"bob":4}`, `"ann":3,"bob":4},"fallback":{"cause":"x","seed":1}`),
+    )
+    review = run_command(run_review)
+    expect review.exit_code == 1 and review.stdout.contains("WRONG")
+  })
+}
+
+test "there's nothing to review before a run" {
+  with_batch(() => {
+    expect run_command(run_review)
+      == CommandResult { exit_code: 2, stderr: "allocate: there are no results in out\n" }
+  })
+}
+
+// A simulation also makes programs crash, so a series may be finalized in more than one way. That
+// rules out `check_all_or_nothing`, which expects the same results every time.
+test "whatever fails, what's finalized stays so, and the next run finishes the rest" {
+  with_batch(() => {
+    write_file("s.csv", shorts.replace("dee,5", "dee,1"))
+    expect run_command(run_batch).exit_code == 1
+    write_file("s.csv", shorts)
+    before = saved()
+
+    run = simulate(() => run_command(run_batch))
+    after = saved()
+    is_finished = run_command(run_review).exit_code == 0
+    expect is_finished or after == before or after.contains("can't be started")
+    if run.exit_code == 0 { expect is_finished }
+
+    expect run_command(run_batch).exit_code == 0
+    expect saved().starts_with(before.cut_text(`"B":`).0)
+    expect saved().contains(`"allocation":{"dee":2}`)
+    if is_finished { expect saved() == after }
   })
 }

@@ -24,6 +24,8 @@ pub fn Results.new() -> Results { Results {} }
 
 pub fn Results.is_finalized(self, name: Str) -> Bool { @series.get(name) is some(:finalized(_)) }
 
+pub fn Results.held_count(self) -> Int { @series.count((_, outcome) => outcome is :held_back(_)) }
+
 // Returns a finalized series that this batch lacks, or has with other assignments or shorts.
 pub fn Results.find_conflict(self, all_series: [Series]) -> Text? {
   var matched = Set<Text>()

@@ -17,6 +17,10 @@ pub fn lock(folder: Path) -> io.Lock {
 // Returns none if nothing has been saved there.
 pub fn load(folder: Path) -> Results? {
   saved = io.read(file_in(folder)) catch io.Error { reason: :missing, .. } { return none }
+
+  // A run may have stopped between replacing the file and syncing. Staff mustn't be shown a
+  // finalization that a power cut could still undo.
+  io.sync(folder)
   json.decode_strict<Results>(saved) catch e { fail Damaged { cause: "{e}" } }
 }
 

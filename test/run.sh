@@ -65,6 +65,11 @@ expect_text stderr "member=\"stranger\" cause=\"eve isn't one of the member's ac
 expect_text stderr "series held back series=\"S-locked\" reason=\"locked: its program can't be started"
 test "$(grep -c 'random fallback .* seed=[0-9]' stderr)" = 6
 
+expect_exit 1 "$PROGRAM" review --results results
+test "$(grep -c 'allocated at RANDOM' stdout)" = 6
+test "$(grep -c 'allocated by its program' stdout)" = 3
+test "$(tail -n 1 stdout)" = '9 series finalized, 1 held back'
+
 # SIGTERM holds back what's unfinished, and leaves no program running.
 member stuck 'echo $$ > stuck.pid; exec sleep 600'
 "$PROGRAM" run --assignments assignments.csv --shorts shorts.csv --programs programs \
