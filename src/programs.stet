@@ -47,9 +47,15 @@ pub fn run_all(jobs: [Job], options: Options) -> List<Ending> {
     if next < jobs.size and runner.running.size < options.max_running {
       runner.start(next)
       next += 1
+
+      // Starts take time, and the programs that are running mustn't wait for their input meanwhile.
+      tasks.limit_waits(0s, () => runner.processes.wait())
     } else {
-      runner.handle_events()
+      runner.processes.wait()
     }
+
+    // The signal that stops the runner may have reached the programs too, and that's not a crash.
+    if not tasks.is_canceled() { runner.handle_events() }
   }
 
   runner.processes.stop_all()
@@ -80,10 +86,6 @@ fn Runner.start(edit self, index: Int) {
 }
 
 fn Runner.handle_events(edit self) {
-  @processes.wait()
-
-  // The signal that stops the runner may have reached the programs too, and that's not a crash.
-  if tasks.is_canceled() { return }
   while @processes.next() is some(event) {
     match event {
       :output(index, bytes) => if not @running[index].add_output(bytes) { @processes.stop(index) }

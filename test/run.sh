@@ -86,3 +86,16 @@ test "$code" = 143
 expect_text stdout '9 series finalized, 2 held back'
 expect_text results/results.json 'stuck: the run was interrupted'
 if kill -0 "$(cat stuck.pid)" 2> /dev/null; then echo "a program is still running"; exit 1; fi
+
+# A program's clock runs from its start, so it has to be fed while the others are still starting.
+mkdir many
+cd many
+mkdir programs
+echo series,member,contracts > assignments.csv
+echo series,member,account,contracts > shorts.csv
+for n in $(seq 100); do member "early$n" "read -r line; : > fed; $answer"; done
+member middle "test -e fed && { $answer; }"
+for n in $(seq 100); do member "late$n" "$answer"; done
+expect_exit 0 "$PROGRAM" run --assignments assignments.csv --shorts shorts.csv --programs programs \
+  --results results --jobs 201
+diff /dev/null stderr
