@@ -13,3 +13,17 @@
 4. A program that times out, crashes or fails the checks gets a random allocation, with its seed recorded. A program that answers correctly keeps its answer.
 5. Every series in a batch ends up finalized or held back. None is dropped.
 6. A finalized series never changes.
+
+## Other rules
+- A program's output may have blank lines and extra spaces. It's rejected if it names an account twice, or is longer than 64 KiB plus 256 bytes and the name for each account.
+- A program that prints a right answer and then hangs or exits with an error has still failed.
+- A program gets no arguments, and none of the runner's variables but PATH. Any process that it starts is killed when it ends.
+- Copies of one member's program may run at the same time, for different series.
+- Every program of a series is run even if the series is then held back, and is run again when the series is retried. Its first answer isn't kept.
+- The last 500 bytes of a program's standard error are logged if it times out, crashes or writes too much.
+- Each random allocation has a fresh seed of its own, which the operator can't choose. The order of the shorts doesn't affect the draw.
+- An account's or a member's name is one word, and a member's has no slash. Spaces around a cell are dropped, and case matters. An account belongs to its member, so two members may use the same name.
+- A repeated assignment or short stops the run before any program starts. Shorts with no assignment are ignored.
+- A run is refused if the results folder has a finalized series that the input lacks, or gives other assignments or shorts.
+- A series that was held back stays listed as held back if it's later left out of the input.
+- Results are saved once, at the end of a run. A run that's killed outright saves nothing, so a seed in its log may never have been used.

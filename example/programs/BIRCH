@@ -1,0 +1,3 @@
+#!/bin/sh
+# Never answers in time.
+exec sleep 3600

@@ -1,0 +1,3 @@
+#!/bin/sh
+# Allocates too few contracts.
+echo "C-1 25"
