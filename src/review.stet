@@ -44,6 +44,7 @@ fn Report.add_share(edit self, share: Share) {
     none => @add_line("{heading}, allocated by its program")
     some(fallback) => {
       @add_line("{heading}, allocated at RANDOM with seed {fallback.seed} ({fallback.cause})")
+      if not share.assignment.is_covered() { panic("a share's allocation fits within its shorts") }
       if Share.at_random(share.assignment, fallback) != share {
         @add_line("    WRONG: that seed gives a different allocation")
         @wrong_draws += 1
