@@ -59,6 +59,27 @@ test "a timeout is logged, and the seed in the log is the one that's saved" {
   })
 }
 
+test "a program has 30 seconds, unless the operator sets a limit" {
+  with_batch(() => {
+    install("M1", "ann 3\nbob 4\n", time: 29s)
+    install("M2", "cy 3\n", time: 31s)
+    failures = run_command(run_batch).stderr.lines().filter(line => line.contains("program failed"))
+    expect failures
+      == [`warn: program failed series="A" member="M2" cause="timed out after 30s" stderr=""`]
+  })
+}
+
+test "four programs run at once, unless the operator sets a number" {
+  with_batch(() => {
+    write_file("a.csv", "{assignments}C,M3,0\nD,M3,0\nE,M3,0\n")
+    (option, started) = each(("", 4), ("--jobs 1", 1), ("--jobs 5", 5))
+    process = start_command("{run_batch} {option}")
+    _ = tasks.sleep(500ms)
+    expect Exec.calls.size == started
+    expect process.wait_for_exit(10s) == 0
+  })
+}
+
 test "a series that's held back doesn't hold up the others" {
   with_batch(() => {
     write_file("s.csv", shorts.replace("cy,3", "cy,2"))
@@ -118,6 +139,18 @@ test "a folder with another batch's results is refused" {
   })
 }
 
+test "a finalized assignment can't move to another member, even with the same shorts" {
+  with_batch(() => {
+    expect run_command(run_batch).exit_code == 0
+    before = saved()
+    write_file("a.csv", assignments.replace("M2", "M3"))
+    write_file("s.csv", shorts.replace("M2", "M3"))
+    stderr = "allocate: out is another batch's: it has A finalized from other input\n"
+    expect run_command(run_batch) == CommandResult { exit_code: 2, stderr }
+    expect saved() == before
+  })
+}
+
 test "the same rows in another order are the same batch" {
   with_batch(() => {
     expect run_command(run_batch).exit_code == 0
@@ -141,8 +174,9 @@ test "a signal holds back the unfinished series, and the next run finishes them"
     install("M3", "dee 2\n", time: 20s)
     process = start_command(run_batch)
     _ = tasks.sleep(5s)
-    process.signal(:term)
-    expect process.wait_for_exit(1s) == 143
+    (signal, exit_code) = each((unix.SignalKind.term, 143), (:int, 130), (:hup, 129))
+    process.signal(signal)
+    expect process.wait_for_exit(1s) == exit_code
     expect process.stdout() == "1 series finalized, 1 held back\n"
     expect saved().contains("M3: the run was interrupted") and not saved().contains("seed")
     expect run_command(run_batch) == CommandResult { stdout: "2 series finalized, 0 held back\n" }

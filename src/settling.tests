@@ -36,6 +36,17 @@ test "only the member that failed gets a random allocation, and its seed is reco
   expect Log.lines == [`warn: random fallback series="A" member="M2" seed=42 cause="timed out"`]
 }
 
+test "each random allocation has a seed of its own, from too many to try them all" {
+  Random.below.answer_next(999_999_999_999_999)
+  Random.below.answer_next(0)
+  var results = Results.new()
+  series = Series { name: "A", assignments: [assignment_of(7), assignment_of(7, "M2")] }
+  settle(edit results, series, [:failed("timed out"), :answered("nonsense".bytes)])
+  :finalized(finalized) = results.series["A"] else panic("it was held back")
+  expect finalized.shares.filter_map(share => share.fallback?.seed) == [999_999_999_999_999, 0]
+  expect Random.below.calls.map(call => call.args.n) == [Int(10).pow(15), Int(10).pow(15)]
+}
+
 test "rejected output is logged, and replaced by a random allocation" {
   Random.below.answer_next(42)
   why = "the total is 6 but 7 were assigned"

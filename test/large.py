@@ -56,4 +56,7 @@ for series, outcome in results["series"].items():
             assert logged_seeds[f"seed={share['fallback']['seed']}"] == 1, key
 assert not assigned, "some assignments were dropped"
 
+# Of 1,000 fair seeds, none is in the top tenth of the range only once in 10^45 runs.
+assert max(int(word.removeprefix("seed=")) for word in logged_seeds) >= 9 * 10**14
+
 assert allocate("review").stdout.endswith("\n500 series finalized, 0 held back\n")
