@@ -12,6 +12,31 @@ test "a recorded seed keeps its result" {
   expect draw(three, 40, 999_999_999_999_999).values() == [25, 13, 2]
 }
 
+// Accounts are drawn in the order of their names' bytes. Ignoring case or punctuation, or comparing
+// digits as numbers, would give other results. These came from the version in test/draws.py.
+test "a recorded seed keeps its result, with names of every kind" {
+  // The account, its short, and what it gets of 1,500 contracts and of 40.
+  rows: List<(Text, Contracts, Contracts, Contracts)> = [
+    ("acct-7", 310, 131, 3),
+    ("A-20", 250, 116, 2),
+    ("Z9", 120, 60, 2),
+    ("A-100", 600, 266, 8),
+    ("9", 75, 29, 0),
+    ("A100", 410, 193, 5),
+    ("É-1", 90, 40, 0),
+    ("A-10", 330, 166, 6),
+    ("10", 505, 217, 7),
+    ("A_3", 180, 87, 2),
+    ("a-20", 260, 122, 4),
+    ("007", 0, 0, 0),
+    ("A.5", 145, 73, 1),
+  ]
+
+  shorts: Shorts = Map.of(rows, row => (row.0, row.1))
+  expect draw(shorts, 1500, 746_686_078_745_396) == Map.of(rows, row => (row.0, row.2))
+  expect draw(shorts, 40, 746_686_078_745_396) == Map.of(rows, row => (row.0, row.3))
+}
+
 test "assigning nothing or everything leaves no choice" (seed: Seed) {
   expect draw(three, 0, seed).values() == [0, 0, 0]
   expect draw(three, 100, seed) == three

@@ -227,6 +227,18 @@ test "the review notices a random allocation that its seed doesn't give" {
   })
 }
 
+// The first release saved this for the batch in example/. Don't make it again.
+const first_release: [u8] = embed "golden/first_release.json"
+
+test "results that the first release saved still pass the review" {
+  with_batch(() => {
+    write_file("out/results.json", first_release)
+    review = run_command(run_review)
+    expect review.exit_code == 0 and review.stdout.ends_with("\n2 series finalized, 0 held back\n")
+    expect review.stdout.count("allocated at RANDOM") == 2
+  })
+}
+
 test "there's nothing to review before a run" {
   with_batch(() => {
     expect run_command(run_review)
