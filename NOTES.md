@@ -25,5 +25,6 @@
 - An account's or a member's name is one word, and a member's has no slash. Spaces around a cell are dropped, and case matters. An account belongs to its member, so two members may use the same name.
 - A repeated assignment or short stops the run before any program starts. Shorts with no assignment are ignored.
 - A run is refused if the results folder has a finalized series that the input lacks, or gives other assignments or shorts.
+- Saved results are refused as damaged if an allocation breaks rule 1 or 2, or if a finalized series has no members or has one twice.
 - A series that was held back stays listed as held back if it's later left out of the input.
 - Results are saved once, at the end of a run. A run that's killed outright saves nothing, so a seed in its log may never have been used.

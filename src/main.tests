@@ -107,6 +107,20 @@ test "damaged results aren't overwritten" {
   })
 }
 
+test "a finalized series with no shares, or with a member's twice, is damage" {
+  with_batch(() => {
+    expect run_command(run_batch).exit_code == 0
+    (start, some(rest)) = saved().cut_last('[') else panic("B has a list of shares")
+    (share, some(end)) = rest.cut(']') else panic("the list ends")
+    damaged = "{start}[{each("", "{share},{share}")}]{end}"
+    write_file("out/results.json", damaged)
+
+    run = run_command(each(run_review, run_batch))
+    expect run.exit_code == 2 and run.stdout == "" and saved() == damaged
+    expect run.stderr.contains("are damaged") and run.stderr.contains(`breaks a rule on "shares"`)
+  })
+}
+
 test "a second run retries what was held back, and doesn't draw a finalized series again" {
   with_batch(() => {
     install("M1", "nonsense")

@@ -5,8 +5,25 @@ import ./positions { Assignment }
 import ./shares { Share }
 
 pub type Outcome = finalized(Finalized) | held_back(HeldBack)
-pub data Finalized { at: Moment, shares: List<Share> }
 pub data HeldBack { reasons: List<Text> }
+
+pub type Finalized { pub readonly at: Moment, pub readonly shares: List<Share> }
+  // This is also tested as results are read.
+  claim has_one_per_member(@shares)
+
+pub Finalized is Json
+
+pub fn Finalized.new(at: Moment, take shares: List<Share>) -> Finalized {
+  require has_one_per_member(shares)
+
+  Finalized { at, shares }
+}
+
+// A series is in a batch only if some member has an assignment in it, and no member has two.
+fn has_one_per_member(shares: [Share]) -> Bool {
+  members = Set.of(shares.map(share => share.assignment.member))
+  not shares.is_empty() and members.size == shares.size
+}
 
 Outcome is Json { tag = :member("status") }
 

@@ -51,7 +51,7 @@ fn settle(edit results: Results, series: Series, endings: [Ending]) {
 
   if obstacles.is_empty() {
     for share in shares { log_fallback(series.name, share) }
-    results.commit(take finalization, Finalized { at: Clock.now(), shares })
+    results.commit(take finalization, Finalized(Clock.now(), shares))
   } else {
     for obstacle in obstacles {
       logging.error("series held back", [("series", "{series.name}"), ("reason", "{obstacle}")])
