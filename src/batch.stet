@@ -8,8 +8,11 @@ pub data Series { name: Text, assignments: List<Assignment> }
 // Names go into the lines of a program's input, where a space or a line break would change what's
 // meant. A member's name is also the file name of its program.
 type SeriesName = Text where is_printable(it), "can't be blank or have control characters"
-type AccountName = Text where is_word(it), "must be one word"
 type MemberName = Text where is_word(it) and is_file_name(it), "must be one word, and a file name"
+
+// A program's output may start with a byte-order mark, which mustn't be taken from a name.
+type AccountName = Text
+  where is_word(it) and not it.starts_with("\u{feff}"), "must be one word, with no byte-order mark"
 
 fn is_printable(name: Str) -> Bool {
   not name.is_blank() and not name.chars.any(c => c.is_unsafe_to_print() or c is '\t' | '\n' | '\r')

@@ -1,3 +1,5 @@
+import ./protocol
+
 const assignments_header = "series,member,contracts\n"
 const shorts_header = "series,member,account,contracts\n"
 
@@ -53,4 +55,17 @@ test "a name can't add words or lines to a program's input" {
   expect problem_with("\"A\nassigned 9\",M1,1\n").contains("control characters")
   expect problem_with(shorts: "A,M1,\"ann{each(" ", "\t", "\n", "\u{a0}")}9\",1\n")
     .contains("one word")
+}
+
+// Joining two exported files can leave such a mark. A program's first line is read without one, so
+// a right answer that began with this account was rejected.
+test "an account's name can't start with a byte-order mark" {
+  expect problem_with(shorts: "A,M1,\u{feff}ann,1\n").contains("byte-order mark")
+}
+
+test "a program can name any account that's accepted" (name: Text) {
+  account = "{each("", "\u{feff}", "\u{200b}", "\u{c}", "\u{85}")}{name}".replace("\"", "\"\"")
+  batch = read_batch("A,M1,1\n", "A,M1,\"{account}\",1\n") catch _ { return }
+  assignment = batch[0].assignments[0]
+  expect protocol.read_answer("{assignment.shorts.keys()[0]} 1\n", assignment) == assignment.shorts
 }
