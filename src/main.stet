@@ -3,7 +3,7 @@ import cli
 import io
 import sockets
 import system
-import unix
+import tasks
 import ./batch { Series }
 import ./programs { Ending, Job }
 import ./results { Results }
@@ -75,13 +75,13 @@ fn run(options: RunOptions) -> u8 {
   }
 
   pending = all_series.filter(series => not results.is_finalized(series.name))
-  (endings, signal) = run_programs(pending, options)
-  settling.settle_all(edit results, pending, endings)
-  store.save(folder, results) catch e {
-    fail Stop { exit_code: output_lost, message: "the results may not have been saved: {e}" }
-  }
 
-  Console.print(review.summary(results))
+  // A signal stops the programs but not the run, which still has to settle and save every series.
+  (_, signal) = sockets.until_signal([:int, :term, :hup], forever, () => {
+    settling.settle_all(edit results, pending, run_programs(pending, options))
+    tasks.uncanceled(forever, () => save(folder, results))
+    Console.print(review.summary(results))
+  })
 
   // A shell expects a program to end by the signal that it received.
   if signal is some(received) { Signals.exit_with_signal(received) }
@@ -98,8 +98,7 @@ fn print_review(folder: Path) -> u8 {
   if results.held_count() == 0 and report.wrong_draws == 0 { 0 } else { needs_attention }
 }
 
-// A signal stops the programs but not the run, which still has to settle every series.
-fn run_programs(all_series: [Series], options: RunOptions) -> (List<Ending>, unix.SignalKind?) {
+fn run_programs(all_series: [Series], options: RunOptions) -> List<Ending> {
   jobs = all_series.flat_map(series => {
     series.assignments.map(assignment => Job { series: series.name, assignment })
   })
@@ -110,7 +109,7 @@ fn run_programs(all_series: [Series], options: RunOptions) -> (List<Ending>, uni
     timeout: options.timeout,
   }
 
-  sockets.until_signal([:int, :term, :hup], forever, () => programs.run_all(jobs, limits))
+  programs.run_all(jobs, limits)
 }
 
 fn read_batch(assignments_file: Path, shorts_file: Path) -> List<Series> {
@@ -131,5 +130,11 @@ fn load(folder: Path) -> Results? {
     }
 
     fail Stop { message }
+  }
+}
+
+fn save(folder: Path, results: Results) {
+  store.save(folder, results) catch e {
+    fail Stop { exit_code: output_lost, message: "the results may not have been saved: {e}" }
   }
 }

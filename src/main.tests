@@ -1,6 +1,6 @@
 // These tests run the real main on a simulated machine. The scripts in test/ run real programs.
 import exec { Script }
-import tasks
+import unix
 import server/scenarios { CommandResult, read_file, run_command, start_command, write_file }
 
 with scenarios
@@ -194,6 +194,23 @@ test "a signal holds back the unfinished series, and the next run finishes them"
     expect process.stdout() == "1 series finalized, 1 held back\n"
     expect saved().contains("M3: the run was interrupted") and not saved().contains("seed")
     expect run_command(run_batch) == CommandResult { stdout: "2 series finalized, 0 held back\n" }
+  })
+}
+
+test "a signal after the programs have ended doesn't stop the results from being saved" {
+  with_batch(() => {
+    install("M1", "nonsense", time: 1m)
+    process = start_command("{run_batch} --timeout 2m")
+    _ = tasks.sleep(30s)
+    scenarios.set_disk_fault(:slow(2s))
+    scenarios.wait_for(1m, () => process.stderr().contains("random fallback"))
+    expect read_file("out/results.json") is none
+
+    (signal, exit_code) = each((unix.SignalKind.term, 143), (:int, 130), (:hup, 129))
+    process.signal(signal)
+    expect process.wait_for_exit(1m) == exit_code
+    expect process.stdout() == "2 series finalized, 0 held back\n"
+    expect run_command(run_review).exit_code == 0
   })
 }
 

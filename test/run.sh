@@ -30,9 +30,29 @@ run_batch() {
     --results results --timeout 3s --jobs 16
 }
 
-mkdir programs
-echo series,member,contracts > assignments.csv
-echo series,member,account,contracts > shorts.csv
+# terminate_after PID COMMAND... sends SIGTERM once the command succeeds, and expects PID to end by it.
+terminate_after() {
+  runner=$1
+  shift
+  for _ in $(seq 300); do
+    if "$@"; then break; fi
+    sleep 0.1
+  done
+  kill -TERM "$runner"
+  code=0
+  wait "$runner" || code=$?
+  test "$code" = 143
+}
+
+# new_batch FOLDER moves to a new folder, which has a batch with no members.
+new_batch() {
+  mkdir -p "$1/programs"
+  cd "$1"
+  echo series,member,contracts > assignments.csv
+  echo series,member,account,contracts > shorts.csv
+}
+
+new_batch mixed
 
 export HOUSE_SECRET=hidden
 answer='echo ann 3; echo bob 4'
@@ -74,28 +94,27 @@ test "$(tail -n 1 stdout)" = '9 series finalized, 1 held back'
 member stuck 'echo $$ > stuck.pid; exec sleep 600'
 "$PROGRAM" run --assignments assignments.csv --shorts shorts.csv --programs programs \
   --results results --timeout 60s > stdout 2> stderr &
-runner=$!
-for _ in $(seq 300); do
-  if [ -s stuck.pid ]; then break; fi
-  sleep 0.1
-done
-kill -TERM "$runner"
-code=0
-wait "$runner" || code=$?
-test "$code" = 143
+terminate_after $! test -s stuck.pid
 expect_text stdout '9 series finalized, 2 held back'
 expect_text results/results.json 'stuck: the run was interrupted'
 if kill -0 "$(cat stuck.pid)" 2> /dev/null; then echo "a program is still running"; exit 1; fi
 
 # A program's clock runs from its start, so it has to be fed while the others are still starting.
-mkdir many
-cd many
-mkdir programs
-echo series,member,contracts > assignments.csv
-echo series,member,account,contracts > shorts.csv
+new_batch ../many
 for n in $(seq 100); do member "early$n" "read -r line; : > fed; $answer"; done
 member middle "test -e fed && { $answer; }"
 for n in $(seq 100); do member "late$n" "$answer"; done
 expect_exit 0 "$PROGRAM" run --assignments assignments.csv --shorts shorts.csv --programs programs \
   --results results --jobs 201
 diff /dev/null stderr
+
+# SIGTERM during a long draw lets it finish. The first series' seed is logged just before it begins.
+new_batch ../long
+member crashes 'exit 1'
+echo long,crashes,400000000 >> assignments.csv
+printf '%s\n' long,crashes,ann,400000000 long,crashes,bob,400000000 >> shorts.csv
+"$PROGRAM" run --assignments assignments.csv --shorts shorts.csv --programs programs \
+  --results results > stdout 2> stderr &
+terminate_after $! grep -qs 'random fallback' stderr
+expect_text stdout '2 series finalized, 0 held back'
+expect_text results/results.json '"long":{"status":"finalized"'
