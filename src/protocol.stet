@@ -37,9 +37,33 @@ pub fn max_answer_bytes(assignment: Assignment) -> Int {
   65_536 + assignment.shorts.keys().sum(account => account.size + 256)
 }
 
+// Whether the output's lines, apart from blank ones, are the allocation's entries in order.
+pub spec fn says(output: [u8], allocation: Allocation) -> Bool {
+  output.utf8() is some(text) and lists(text.lines(), allocation)
+}
+
+spec fn lists(lines: [Str], allocation: Allocation) -> Bool {
+  entries = allocation.entry_list()
+  not_blank(lines).size == entries.size
+    and every i, line in not_blank(lines) { spells(line, entries[i].key, entries[i].value) }
+}
+
+spec fn not_blank(lines: [Str]) -> [Str] { lines.filter(line => not line.is_blank()) }
+
+spec fn spells(line: Str, account: Str, contracts: Int) -> Bool {
+  line.word_list() is [name, digits] and name == account and parsed_int(digits) == contracts
+}
+
+pub spec fn is_right_answer(output: [u8], assignment: Assignment) -> Bool {
+  any allocation: Allocation {
+    says(output, allocation) and checks.is_sound(allocation, assignment)
+  }
+}
+
 // Reads and checks the program's output.
 pub fn read_answer(output: [u8], assignment: Assignment) -> Allocation {
-  claim if succeeds { checks.is_sound(result, assignment) }
+  claim succeeds == is_right_answer(output, assignment)
+  claim if succeeds { says(output, result) and checks.is_sound(result, assignment) }
 
   allocation = parse_lines(output.utf8() else fail Rejection.not_utf8)
   if checks.find_flaw(allocation, assignment) is some(flaw) { fail Rejection.flawed(flaw) }
@@ -47,9 +71,27 @@ pub fn read_answer(output: [u8], assignment: Assignment) -> Allocation {
 }
 
 fn parse_lines(output: Str) -> Allocation {
+  claim if succeeds { lists(output.lines(), result) }
+  claim every meant: Allocation {
+    if lists(output.lines(), meant) { succeeds and result.entry_list() == meant.entry_list() }
+  }
+
+  spec lines = output.lines()
   var allocation = Allocation()
   for index, text in output.lines() {
+    invariant lists(lines[..index], allocation)
+
     if text.is_blank() { continue }
+
+    // This line is the next entry of any allocation that the output lists.
+    prove not_blank(lines) == not_blank(lines[..index]) + [text] + not_blank(lines[index + 1..])
+    prove not_blank(lines).get(allocation.size) == text
+    prove every meant: Allocation {
+      if lists(lines, meant) {
+        meant.entry_list().get(allocation.size) is some(next) and spells(text, next.key, next.value)
+      }
+    }
+
     line = index + 1
     [account, digits] = text.words().list() else fail Rejection.malformed(line)
     number = digits.to_int() else fail Rejection.malformed(line)

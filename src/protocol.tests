@@ -22,6 +22,16 @@ test "other output that can't be used is rejected" {
   expect answer("") fails Rejection.flawed(:wrong_total(0, 7))
 }
 
+test "a rejection says what was wrong, for the log and the review" {
+  (output, message) = each(
+    ("ann 8\nbob -1\n", "line 2 has a negative number"),
+    ("ann 5\nann 2\n", "line 2 repeats an account"),
+    ("ann\n", "line 1 isn't an account and a whole number"),
+    ("ann 7\n", "ann is given 7 but is short 6"),
+  )
+  expect answer(output) fails Rejection(rejection) and rejection.text() == message
+}
+
 type Account = ann | bob | eve
 type Small = Int where -1 <= it <= 7
 
