@@ -129,6 +129,12 @@ fn Runner.finish(edit self, index: Int, status: exec.ExitStatus) {
 }
 
 fn ending_of(status: exec.ExitStatus, output: [u8], timeout: Duration) -> Ending {
+  claim match status {
+    :exited(0) => result is :answered(kept) and kept == output
+    :exited(_) | :killed(_) | :timed_out => result is :failed(_)
+    else => result is not :answered(_)
+  }
+
   match status {
     :exited(0) => :answered(output)
     :exited(code) => :failed("crashed with exit code {code}")

@@ -4,8 +4,9 @@ import ./batch { Series }
 import ./lottery
 import ./positions { Assignment }
 import ./programs { Ending }
-import ./results { Finalization, Finalized, Results, covers }
-import ./shares { Fallback, Share }
+import ./protocol
+import ./results { Finalization, Finalized, Outcome, Results, covers }
+import ./shares { Fallback, Share, is_as_drawn, is_as_given }
 
 // `endings` has one item for each assignment in the batch, in order.
 pub fn settle_all(edit results: Results, all_series: [Series], endings: [Ending]) {
@@ -19,27 +20,46 @@ pub fn settle_all(edit results: Results, all_series: [Series], endings: [Ending]
   }
 }
 
+// Whether a series has the outcome that it should, given how each member's program ended.
+// A program's timeout, crash or bad output never holds a series back.
+spec fn is_due_outcome(outcome: Outcome, assignments: [Assignment], endings: [Ending]) -> Bool {
+  endings.size == assignments.size and match outcome {
+    :finalized(finalized) => covers(finalized.shares, assignments)
+      and every i, share in finalized.shares {
+        can_allocate(assignments[i], endings[i]) and is_due_share(share, endings[i])
+      }
+    :held_back(_) => any i in 0..assignments.size { not can_allocate(assignments[i], endings[i]) }
+  }
+}
+
 spec fn can_allocate(assignment: Assignment, ending: Ending) -> Bool {
   assignment.contracts <= assignment.shorts.values().sum() and ending is not :incomplete(_)
+}
+
+// A right answer is kept, and anything else is replaced by a draw.
+spec fn is_due_share(share: Share, ending: Ending) -> Bool {
+  if ending is :answered(output) and protocol.is_right_answer(output, share.assignment) {
+    is_as_given(share, output)
+  } else {
+    is_as_drawn(share)
+  }
 }
 
 // `endings` has one item for each of the series' assignments.
 fn settle(edit results: Results, series: Series, endings: [Ending]) {
   require endings.size == series.assignments.size, not results.is_finalized(series.name)
 
-  claim results.series.has(series.name)
-  claim if results.series[series.name] is :finalized(finalized) {
-    covers(finalized.shares, series.assignments)
-  }
-
-  // A program's timeout, crash or bad output never holds a series back.
-  claim results.is_finalized(series.name)
-    == every i, assignment in series.assignments { can_allocate(assignment, endings[i]) }
+  claim results.series.get(series.name) is some(outcome)
+    and is_due_outcome(outcome, series.assignments, endings)
 
   finalization = Finalization.begin(series)
   var shares = List<Share>(), obstacles = List<Text>()
   for i, assignment in series.assignments {
     invariant if obstacles.is_empty() { covers(shares, series.assignments[..i]) }
+    invariant if obstacles.is_empty() {
+      every done, share in shares { is_due_share(share, endings[done]) }
+    }
+
     invariant obstacles.is_empty()
       == every done in 0..i { can_allocate(series.assignments[done], endings[done]) }
 
@@ -65,7 +85,9 @@ type Decision = allocated(Share) | blocked(reason: Text)
 
 fn decide(series: Str, assignment: Assignment, ending: Ending) -> Decision {
   claim (result is :allocated(_)) == can_allocate(assignment, ending)
-  claim if result is :allocated(share) { share.assignment == assignment }
+  claim if result is :allocated(share) {
+    share.assignment == assignment and is_due_share(share, ending)
+  }
 
   if not assignment.is_covered() {
     open = assignment.open_contracts()
@@ -89,6 +111,10 @@ fn decide(series: Str, assignment: Assignment, ending: Ending) -> Decision {
 // The seed is drawn after the program has ended, so that no member can know it in advance.
 fn fall_back(assignment: Assignment, cause: Str) -> Share {
   proved require assignment.is_covered()
+
+  claim any Random.below(count) returned seed {
+    count == 1_000_000_000_000_000 and result.fallback?.seed == seed
+  }
 
   Share.at_random(assignment, Fallback { cause, seed: Random.below(lottery.seed_count) })
 }
