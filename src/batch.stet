@@ -5,6 +5,12 @@ import ./positions { Assignment, Contracts, Shorts }
 // An option series, with an assignment for each member that has to deliver in it.
 pub data Series { name: Text, assignments: List<Assignment> }
 
+pub spec fn has_distinct_names(all_series: [Series]) -> Bool {
+  every i, series in all_series {
+    every earlier in all_series[..i] { earlier.name != series.name }
+  }
+}
+
 // Names go into the lines of a program's input, where a space or a line break would change what's
 // meant. A member's name is also the file name of its program.
 type SeriesName = Text where is_printable(it), "can't be blank or have control characters"
@@ -52,6 +58,8 @@ pub fn read_shorts(text: Str) -> OpenShorts {
 // Returns the series in the order that they first appear. Each assignment's shorts are moved out of
 // `open_shorts`.
 pub fn read_assignments(text: Str, edit open_shorts: OpenShorts) -> List<Series> {
+  claim if succeeds { has_distinct_names(result) }
+
   var by_series = Map<Text, List<Assignment>>(), seen = Set<(Text, Text)>()
   each_row<AssignmentRow>(text, (line, row) => {
     AssignmentRow { series, member, contracts } = row

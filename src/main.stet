@@ -5,7 +5,7 @@ import sockets
 import system
 import tasks
 import ./batch { Series }
-import ./programs { Ending, Job }
+import ./programs { Ending }
 import ./results { Results }
 import ./review
 import ./settling
@@ -99,17 +99,13 @@ fn print_review(folder: Path) -> u8 {
 }
 
 fn run_programs(all_series: [Series], options: RunOptions) -> List<Ending> {
-  jobs = all_series.flat_map(series => {
-    series.assignments.map(assignment => Job { series: series.name, assignment })
-  })
-
   limits = programs.Options {
     folder: options.programs.path(),
     max_running: options.jobs,
     timeout: options.timeout,
   }
 
-  programs.run_all(jobs, limits)
+  programs.run_all(settling.jobs_for(all_series), limits)
 }
 
 fn read_batch(assignments_file: Path, shorts_file: Path) -> List<Series> {

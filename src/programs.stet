@@ -35,6 +35,8 @@ type Runner {
 
 // Returns how each job ended. If the task is canceled, the rest are stopped and are incomplete.
 pub fn run_all(jobs: [Job], options: Options) -> List<Ending> {
+  claim result.size == jobs.size
+
   var runner = Runner {
     jobs,
     options,

@@ -3,26 +3,72 @@ import logging
 import ./batch { Series }
 import ./lottery
 import ./positions { Assignment }
-import ./programs { Ending }
+import ./programs { Ending, Job }
 import ./protocol
 import ./results { Finalization, Finalized, Outcome, Results, covers }
 import ./shares { Fallback, Share, is_as_drawn, is_as_given }
 
-// `endings` has one item for each assignment in the batch, in order.
+// Returns a job for each assignment, in the order that `settle_all` expects their endings.
+pub fn jobs_for(all_series: [Series]) -> List<Job> {
+  claim are_jobs_for(result, all_series)
+
+  all_series.flat_map(series => {
+    series.assignments.map(assignment => Job { series: series.name, assignment })
+  })
+}
+
+pub spec fn are_jobs_for(jobs: [Job], all_series: [Series]) -> Bool {
+  jobs.size == job_count(all_series) and every at, series in all_series {
+    every i, assignment in series.assignments {
+      jobs.get(job_count(all_series[..at]) + i) is some(job)
+        and job.series == series.name
+        and job.assignment == assignment
+    }
+  }
+}
+
+pub spec fn job_count(all_series: [Series]) -> Int {
+  all_series.sum(series => series.assignments.size)
+}
+
+// `endings` says how each of the batch's jobs ended.
 pub fn settle_all(edit results: Results, all_series: [Series], endings: [Ending]) {
-  claim every series in all_series { results.series.has(series.name) }
+  proved require endings.size == job_count(all_series), batch.has_distinct_names(all_series)
+  proved require every series in all_series { not results.is_finalized(series.name) }
+
+  claim are_settled(results, all_series, endings)
+  claim every name: Text {
+    all_series.any(series => series.name == name)
+      or identical(results.series.get(name), (old results).series.get(name))
+  }
 
   var start = 0
-  for series in all_series {
+  for at, series in all_series {
+    invariant start == job_count(all_series[..at])
+    invariant are_settled(results, all_series[..at], endings)
+
     end = start + series.assignments.size
     settle(edit results, series, endings[start..end])
     start = end
   }
 }
 
+// Whether each series has the outcome that's due for the endings of its own jobs.
+pub spec fn are_settled(results: Results, all_series: [Series], endings: [Ending]) -> Bool {
+  every at, series in all_series {
+    start = job_count(all_series[..at])
+    end = start + series.assignments.size
+    0 <= start
+      and end <= endings.size
+      and results.series.get(series.name) is some(outcome)
+      and is_due_outcome(outcome, series.assignments, endings[start..end])
+  }
+}
+
 // Whether a series has the outcome that it should, given how each member's program ended.
 // A program's timeout, crash or bad output never holds a series back.
 spec fn is_due_outcome(outcome: Outcome, assignments: [Assignment], endings: [Ending]) -> Bool {
+  opaque
   endings.size == assignments.size and match outcome {
     :finalized(finalized) => covers(finalized.shares, assignments)
       and every i, share in finalized.shares {
@@ -51,6 +97,9 @@ fn settle(edit results: Results, series: Series, endings: [Ending]) {
 
   claim results.series.get(series.name) is some(outcome)
     and is_due_outcome(outcome, series.assignments, endings)
+  claim every other: Text {
+    other == series.name or identical(results.series.get(other), (old results).series.get(other))
+  }
 
   finalization = Finalization.begin(series)
   var shares = List<Share>(), obstacles = List<Text>()
