@@ -1,12 +1,13 @@
 // The command line. README.md describes the commands, their files and their exit codes.
 import cli
+import exec
 import io
 import sockets
 import system
 import tasks
 import ./batch { Series }
-import ./programs { Ending }
-import ./results { Results }
+import ./programs { Ending, Job }
+import ./results { Results, is_finalized_as, keeps_outcomes }
 import ./review
 import ./settling
 import ./store
@@ -49,6 +50,46 @@ const output_lost: u8 = 3
 // A reason to stop, with a message for the operator.
 data Stop { exit_code: u8 = not_started, message: Text }
 
+// Only a run that has locked the folder writes there, and only by saving its results. That says
+// nothing about what the members' programs do.
+claim never uses files except [files.read, store.lock, store.load, store.save, exec.start]
+claim before store.save(folder, _) { store.lock(folder) returned _ }
+
+// What's saved has every series that was saved before, and those that were finalized are unchanged.
+claim before store.save(folder, saved) {
+  last store.load(folder) returned loaded and if loaded is some(was) { keeps_outcomes(was, saved) }
+}
+
+// Each series in the batch was either finalized before, from the same input, or is settled from the
+// endings of its own jobs.
+claim before store.save(_, saved) {
+  last read_batch returned all_series
+    and last store.load returned loaded
+    and last programs.run_all(jobs, _) returned endings
+    and is_batch_done(all_series, loaded, jobs, endings, saved)
+}
+
+spec fn is_batch_done(
+  all_series: [Series],
+  loaded: Results?,
+  jobs: [Job],
+  endings: [Ending],
+  saved: Results,
+) -> Bool {
+  pending = all_series.filter(series => not was_finalized(loaded, series.name))
+  settling.are_jobs_for(jobs, pending)
+    and settling.are_settled(saved, pending, endings)
+    and every series in all_series {
+      if was_finalized(loaded, series.name) {
+        saved.series.get(series.name) is some(outcome) and is_finalized_as(outcome, series)
+      }
+    }
+}
+
+spec fn was_finalized(loaded: Results?, name: Str) -> Bool {
+  loaded is some(results) and results.series.get(name) is some(:finalized(_))
+}
+
 fn main() -> u8 {
   command = cli.read<Command>("allocate") catch e { return cli.report(e) }
   match command {
@@ -60,6 +101,9 @@ fn main() -> u8 {
 }
 
 fn run(options: RunOptions) -> u8 {
+  // Otherwise another run could finalize a series in between, which this one would then replace.
+  claim before store.load(folder) { store.lock(folder) returned _ }
+
   all_series = read_batch(options.assignments.path(), options.shorts.path())
   folder = options.results.path()
   _lock = store.lock(folder) catch e {

@@ -29,13 +29,15 @@ Outcome is Json { tag = :member("status") }
 
 pub type Results { pub readonly series: Map<Text, Outcome> = Map() }
   // No series is dropped, and one that's finalized never changes.
-  claim every method {
-    every name, outcome in old @series {
-      @series.has(name) and if outcome is :finalized(_) { @series[name] == outcome }
-    }
-  }
+  claim every method { keeps_outcomes(old self, self) }
 
 pub Results is Json { is_saved = true }
+
+pub spec fn keeps_outcomes(was: Results, now: Results) -> Bool {
+  every name, outcome in was.series {
+    now.series.has(name) and if outcome is :finalized(_) { now.series[name] == outcome }
+  }
+}
 
 pub fn Results.new() -> Results { Results {} }
 
@@ -45,14 +47,39 @@ pub fn Results.held_count(self) -> Int { @series.count((_, outcome) => outcome i
 
 // Returns a finalized series that this batch lacks, or has with other assignments or shorts.
 pub fn Results.find_conflict(self, all_series: [Series]) -> Text? {
+  claim (result is none) == every name, outcome in @series {
+    outcome is :held_back(_)
+      or any series in all_series { series.name == name and is_finalized_as(outcome, series) }
+  }
+
   var matched = Set<Text>()
-  for series in all_series {
+  for at, series in all_series {
+    invariant every name in matched {
+      @series.has(name)
+        and any done in all_series { done.name == name and is_finalized_as(@series[name], done) }
+    }
+
+    invariant every done in all_series[..at] {
+      if @series.get(done.name) is some(outcome) and is_finalized_as(outcome, done) {
+        matched.has(done.name)
+      }
+    }
+
     if @series.get(series.name) is some(:finalized(finalized)) and finalized.is_for(series) {
       matched.add(series.name)
     }
   }
 
   copy @series.keys().first_where(name => @is_finalized(name) and not matched.has(name))
+}
+
+// Whether the outcome has just these members, with these contracts and shorts, in any order.
+pub spec fn is_finalized_as(outcome: Outcome, series: Series) -> Bool {
+  outcome is :finalized(finalized)
+    and finalized.shares.size == series.assignments.size
+    and every assignment in series.assignments {
+      any share in finalized.shares { share.assignment == assignment }
+    }
 }
 
 fn Finalized.is_for(self, series: Series) -> Bool {
