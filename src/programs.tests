@@ -54,6 +54,68 @@ test "a program that writes too much is stopped at once" {
   expect Clock.monotonic() - began < 1s
 }
 
+// The limit is 64 KiB, and 256 bytes and the name for each of ann and bob.
+test "output is kept up to its limit, and not a byte more" {
+  most = "\n".repeat(65_536 + 2 * 259)
+  Exec.register("/bin/M1", Script { steps: [:stdout(most)] })
+  Exec.register("/bin/M2", Script { steps: [:stdout(most), :sleep(1s), :stdout("\n")] })
+  expect run(["M1", "M2"]) == [answered(most), :failed("output rejected: it's too long")]
+}
+
+test "only the last 500 bytes of a failed program's standard error are logged" {
+  steps: List<exec.ScriptStep> = [:stderr("x".repeat(600)), :sleep(1s), :stderr("the end")]
+  Exec.register("/bin/M1", Script { steps, code: 1 })
+  _ = run(["M1"])
+  expect Log.lines.size == 1 and Log.lines[0].ends_with(" stderr=\"{"x".repeat(493)}the end\"")
+}
+
+type Behavior = answers | crashes | hangs | floods | is_missing
+type Seconds = Int where 0 <= it < 30
+type Plan = List<(Behavior, Seconds)> where it.size <= 8
+type MaxRunning = Int where 1 <= it <= 4
+
+// The proofs take it from here: they trust that each ending is its own job's.
+test "each job gets its own program's ending, in whatever order they end" (
+  plan: Plan,
+  max_running: MaxRunning,
+) {
+  members = List.filled_by(plan.size, index => "M{index}")
+  var expected = List<Ending>()
+  for index, (behavior, seconds) in plan {
+    path = "/bin/{members[index]}"
+    steps: List<exec.ScriptStep> = [
+      :read_until("member {members[index]}\n"),
+      :stdout("from "),
+      :sleep(Duration.from_seconds(seconds)),
+      :stdout("{index}"),
+    ]
+
+    match behavior {
+      :answers => Exec.register(path, Script { steps })
+      :crashes => Exec.register(path, Script { steps, code: index + 1 })
+      :hangs => Exec.register(path, Script { steps: steps + [:sleep(31s)] })
+      :floods => Exec.register(path, Script { steps: steps + [:stdout("y".repeat(70_000))] })
+      :is_missing => {}
+    }
+
+    expected.push(match behavior {
+      :answers => answered("from {index}")
+      :crashes => :failed("crashed with exit code {index + 1}")
+      :hangs => :failed("timed out after 30s")
+      :floods => :failed("output rejected: it's too long")
+      :is_missing => :incomplete("its program can't be started: no such file or folder")
+    })
+  }
+
+  expect run(members.map(member => member[..]), max_running) == expected
+  expect Log.lines.size == expected.count(ending => ending is :failed(_))
+  for index, ending in expected {
+    if ending is :failed(cause) {
+      expect Log.lines.any(line => line.contains("member=\"M{index}\" cause=\"{cause}\""))
+    }
+  }
+}
+
 test "a program that can't be started isn't blamed" {
   Exec.register("/bin/M2", Script { runnable: false })
   expect run(["M1", "M2"]) == [
