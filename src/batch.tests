@@ -41,6 +41,10 @@ test "a repeated row is refused" {
   expect problem_with(shorts: "A,M1,ann,1\nA,M1,ann,2\n") == "line 3: ann already has a short in A"
 }
 
+test "a row with a missing cell or an open quote is refused, and not skipped" {
+  expect read_batch("A,M1,1\n{each("B,M1", "\"B")}", "") fails Invalid { .. }
+}
+
 test "a number that's out of range is refused" {
   expect problem_with("A,M1,{each("-1", "1.5", "", "9223372036854775808")}\n").contains("contracts")
   expect problem_with("A,M1,1\n", "A,M1,ann,9223372036854775807\nA,M1,bob,1\n")

@@ -135,6 +135,43 @@ test "a second run retries what was held back, and doesn't draw a finalized seri
   })
 }
 
+test "a retry runs every program of the series again, and keeps only the new answers" {
+  with_batch(() => {
+    write_file("s.csv", shorts.replace("cy,3", "cy,2"))
+    expect run_command(run_batch).exit_code == 1 and Exec.calls.size == 3
+
+    write_file("s.csv", shorts)
+    install("M1", "ann 6\nbob 1\n")
+    expect run_command(run_batch).exit_code == 0
+    expect Exec.calls[3..] == [["/bin/M1"], ["/bin/M2"]]
+    expect saved().contains(`"allocation":{"ann":6,"bob":1}`)
+  })
+}
+
+test "a series that was held back still needs attention if it's left out of the input" {
+  with_batch(() => {
+    write_file("s.csv", shorts.replace("dee,5", "dee,1"))
+    expect run_command(run_batch).exit_code == 1
+    before = saved()
+
+    write_file("a.csv", assignments.replace("B,M3,2\n", ""))
+    expect run_command(run_batch)
+      == CommandResult { exit_code: 1, stdout: "1 series finalized, 1 held back\n" }
+    expect saved() == before
+  })
+}
+
+test "a run that can't save doesn't say that anything is finalized" {
+  with_batch(() => {
+    process = start_command(run_batch)
+    _ = tasks.sleep(500ms)
+    scenarios.set_disk_fault(:full)
+    expect process.wait_for_exit(10s) == 3 and process.stdout() == ""
+    expect process.stderr().starts_with("allocate: the results may not have been saved: ")
+    expect read_file("out/results.json") is none
+  })
+}
+
 test "a folder with another batch's results is refused" {
   with_batch(() => {
     expect run_command(run_batch).exit_code == 0
@@ -267,6 +304,31 @@ test "results that the first release saved still pass the review" {
     review = run_command(run_review)
     expect review.exit_code == 0 and review.stdout.ends_with("\n2 series finalized, 0 held back\n")
     expect review.stdout.count("allocated at RANDOM") == 2
+  })
+}
+
+test "the review draws every seed again, and marks just the allocations that don't match" {
+  with_batch(() => {
+    (honest, altered, heading) = each(
+      (`"B-7":8,"B-9":4`, `"B-7":9,"B-9":3`, "  BIRCH:"),
+      (`"C-1":14,"C-2":16`, `"C-1":16,"C-2":14`, "  CEDAR:"),
+    )
+    write_file("out/results.json", first_release.replace(honest, altered))
+    review = run_command(run_review)
+    expect review.exit_code == 1 and review.stdout.count("WRONG") == 1
+    expect review.stdout.cut_text("\n    WRONG").0.lines().last() is some(line)
+      and line.starts_with(heading)
+    expect review.stdout.ends_with("\nrandom allocations that don't match their seeds: 1\n")
+  })
+}
+
+test "a review that can't be printed says so" {
+  with_batch(() => {
+    write_file("out/results.json", first_release)
+    process = start_command(run_review, has_piped_output: true)
+    process.close_output()
+    expect process.wait_for_exit(10s) == 3
+    expect process.stderr().starts_with("allocate: the report is incomplete: ")
   })
 }
 
