@@ -81,6 +81,11 @@ fn parse_lines(output: Str) -> Allocation {
   for index, text in output.lines() {
     invariant lists(lines[..index], allocation)
 
+    // What has been read is the start of any allocation that the output lists.
+    invariant every meant: Allocation {
+      if lists(lines, meant) { allocation.entry_list().is_prefix_of(meant.entry_list()) }
+    }
+
     if text.is_blank() { continue }
 
     // This line is the next entry of any allocation that the output lists.

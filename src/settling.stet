@@ -45,6 +45,8 @@ pub fn settle_all(edit results: Results, all_series: [Series], endings: [Ending]
   var start = 0
   for at, series in all_series {
     invariant start == job_count(all_series[..at])
+
+    // The names differ, so settling a series leaves the earlier ones alone.
     invariant are_settled(results, all_series[..at], endings)
 
     end = start + series.assignments.size
