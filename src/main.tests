@@ -107,6 +107,15 @@ test "damaged results aren't overwritten" {
   })
 }
 
+// If the field were skipped, the review would show a draw as the program's own allocation.
+test "a field that no run writes is damage" {
+  with_batch(() => {
+    write_file("out/results.json", first_release.replace(`"fallback"`, `"fall_back"`))
+    review = run_command(run_review)
+    expect review.exit_code == 2 and review.stderr.contains("are damaged")
+  })
+}
+
 test "a finalized series with no shares, or with a member's twice, is damage" {
   with_batch(() => {
     expect run_command(run_batch).exit_code == 0
@@ -278,6 +287,14 @@ test "the review shows each allocation, how it was made, and what was held back"
 
       """
     expect run_command(run_review) == CommandResult { exit_code: 1, stdout }
+  })
+}
+
+test "the review shows 0 for an account that the program left out" {
+  with_batch(() => {
+    write_file("s.csv", "{shorts}\nB,M3,eve,9")
+    expect run_command(run_batch).exit_code == 0
+    expect run_command(run_review).stdout.lines().has("    eve          9          0")
   })
 }
 

@@ -133,7 +133,7 @@ fn Runner.finish(edit self, index: Int, status: exec.ExitStatus) {
 fn ending_of(status: exec.ExitStatus, output: [u8], timeout: Duration) -> Ending {
   claim match status {
     :exited(0) => result is :answered(kept) and kept == output
-    :exited(_) | :killed(_) | :timed_out => result is :failed(_)
+    :exited(_) | :killed(_) | :timed_out | :needs_terminal => result is :failed(_)
     else => result is not :answered(_)
   }
 
