@@ -100,7 +100,17 @@ fn main() -> u8 {
   }
 }
 
+// A signal stops the programs but not the run, which still has to settle and save every series.
 fn run(options: RunOptions) -> u8 {
+  (exit_code, signal) =
+    sockets.until_signal([:int, :term, :hup], forever, () => finalize_batch(options))
+
+  // A shell expects a program to end by the signal that it received.
+  if signal is some(received) { Signals.exit_with_signal(received) }
+  exit_code
+}
+
+fn finalize_batch(options: RunOptions) -> u8 {
   // Otherwise another run could finalize a series in between, which this one would then replace.
   claim before store.load(folder) { store.lock(folder) returned _ }
 
@@ -119,16 +129,9 @@ fn run(options: RunOptions) -> u8 {
   }
 
   pending = all_series.filter(series => not results.is_finalized(series.name))
-
-  // A signal stops the programs but not the run, which still has to settle and save every series.
-  (_, signal) = sockets.until_signal([:int, :term, :hup], forever, () => {
-    settling.settle_all(edit results, pending, run_programs(pending, options))
-    tasks.uncanceled(forever, () => save(folder, results))
-    Console.print(review.summary(results))
-  })
-
-  // A shell expects a program to end by the signal that it received.
-  if signal is some(received) { Signals.exit_with_signal(received) }
+  settling.settle_all(edit results, pending, run_programs(pending, options))
+  tasks.uncanceled(forever, () => save(folder, results))
+  Console.print(review.summary(results))
   if results.held_count() == 0 { 0 } else { needs_attention }
 }
 

@@ -243,6 +243,17 @@ test "a signal holds back the unfinished series, and the next run finishes them"
   })
 }
 
+test "a signal while the input is being read ends the run, with nothing started or saved" {
+  with_batch(() => {
+    scenarios.set_disk_fault(:slow(2s))
+    process = start_command(run_batch)
+    _ = tasks.sleep(1s)
+    process.signal(:term)
+    expect process.wait_for_exit(1m) == 143 and process.stdout() == ""
+    expect Exec.calls.is_empty() and read_file("out/results.json") is none
+  })
+}
+
 test "a signal after the programs have ended doesn't stop the results from being saved" {
   with_batch(() => {
     install("M1", "nonsense", time: 1m)
