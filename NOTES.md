@@ -9,7 +9,7 @@
 ## Rules that must always hold
 1. A series is finalized only when each member's allocations are non-negative, name only that member's accounts and sum exactly to the contracts it was assigned.
 2. No customer is allocated more than their open short position.
-3. A random allocation always sums to the assignment, and the same seed gives the same result.
+3. A random allocation always sums to the assignment, and the same seed gives the same result, in every later release too.
 4. A program that times out, crashes or fails the checks gets a random allocation, with its seed recorded. A program that answers correctly keeps its answer.
 5. Every series in a batch ends up finalized or held back. None is dropped.
 6. A finalized series never changes.
@@ -21,7 +21,7 @@
 - Copies of one member's program may run at the same time, for different series.
 - Every program of a series is run even if the series is then held back, and is run again when the series is retried. Its first answer isn't kept.
 - The last 500 bytes of a program's standard error are logged if it times out, crashes or writes too much.
-- Each random allocation has a fresh seed of its own, which the operator can't choose. The order of the shorts doesn't affect the draw.
+- Each random allocation has a fresh seed of its own, which the operator can't choose. The order of the shorts doesn't affect the draw, which takes the accounts in the order of their names' bytes.
 - An account's or a member's name is one word, a member's has no slash, and an account's doesn't start with a byte-order mark. Spaces around a cell are dropped, and case matters. An account belongs to its member, so two members may use the same name.
 - A repeated assignment or short stops the run before any program starts. Shorts with no assignment are ignored.
 - A run is refused if the results folder has a finalized series that the input lacks, or gives other assignments or shorts.
