@@ -90,7 +90,6 @@ fn parse_lines(output: Str) -> Allocation {
 
     // This line is the next entry of any allocation that the output lists.
     prove not_blank(lines) == not_blank(lines[..index]) + [text] + not_blank(lines[index + 1..])
-    prove not_blank(lines).get(allocation.size) == text
     prove every meant: Allocation {
       if lists(lines, meant) {
         meant.entry_list().get(allocation.size) is some(next) and spells(text, next.key, next.value)
