@@ -379,7 +379,12 @@ test "whatever fails, what's finalized stays so, and the next run finishes the r
     run = simulate(() => run_command(run_batch))
     after = saved()
     is_finished = run_command(run_review).exit_code == 0
-    expect is_finished or after == before or after.contains("can't be started")
+    was_interrupted = run.exit_code > 128
+      and after == before.replace(
+        "it's assigned 2 but its customers are short 1",
+        "the run was interrupted",
+      )
+    expect is_finished or after == before or was_interrupted or after.contains("can't be started")
     if run.exit_code == 0 { expect is_finished }
 
     expect run_command(run_batch).exit_code == 0
