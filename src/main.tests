@@ -229,6 +229,22 @@ test "of two runs at once, only one runs the programs" {
   })
 }
 
+test "a run whose folder was removed doesn't replace what a later run finalized there" {
+  with_batch(() => {
+    install("M1", "ann 3\nbob 4\n", time: 20s)
+    first = start_command(run_batch)
+    _ = tasks.sleep(5s)
+    scenarios.main_host().run_function(() => io.remove_tree("out"))
+
+    install("M1", "ann 6\nbob 1\n")
+    expect run_command(run_batch).exit_code == 0
+    finalized = saved()
+    exit_code = first.wait_for_exit(1m)
+    expect saved() == finalized
+    expect exit_code == 3 and first.stdout() == ""
+  })
+}
+
 test "a signal holds back the unfinished series, and the next run finishes them" {
   with_batch(() => {
     install("M3", "dee 2\n", time: 20s)
