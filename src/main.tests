@@ -1,5 +1,6 @@
 // These tests run the real main on a simulated machine. The scripts in test/ run real programs.
 import exec { Script }
+import file_details
 import unix
 import server/scenarios { CommandResult, read_file, run_command, start_command, write_file }
 
@@ -242,6 +243,63 @@ test "a run whose folder was removed doesn't replace what a later run finalized 
     exit_code = first.wait_for_exit(1m)
     expect saved() == finalized
     expect exit_code == 3 and first.stdout() == ""
+  })
+}
+
+// What becomes of `out`, which starts as a link to the folder `monday`.
+type Upset = unlinked | relinked | emptied | removed | moved | file_linked
+type Delay = Int where 0 <= it < 25
+
+fn upset_folder(upset: Upset) {
+  match upset {
+    :unlinked => io.remove("out")
+    :relinked => {
+      io.make_folders("tuesday")
+      io.remove("out")
+      file_details.make_symlink("tuesday", "out")
+    }
+    :emptied => io.remove("monday/results.json")
+    :removed => {
+      io.remove_tree("monday")
+      io.make_folders("monday")
+    }
+    :moved => {
+      io.rename("monday", "archive")
+      io.make_folders("monday")
+    }
+    :file_linked => {
+      io.remove("out")
+      io.make_folders("out")
+      file_details.make_symlink("../monday/results.json", "out/results.json")
+    }
+  }
+}
+
+test "what a run reports as finalized stays, whatever became of an earlier run's folder" (
+  upset: Upset,
+  delay: Delay,
+) {
+  with_batch(() => {
+    scenarios.main_host().run_function(() => {
+      io.make_folders("monday")
+      file_details.make_symlink("monday", "out")
+    })
+
+    install("M1", "ann 3\nbob 4\n", time: 20s)
+    first = start_command(run_batch)
+    _ = tasks.sleep(Duration.from_seconds(delay) + 250ms)
+    scenarios.main_host().run_function(() => upset_folder(upset))
+
+    install("M1", "ann 6\nbob 1\n")
+    second = run_command(run_batch)
+    report = run_command(run_review)
+    expect first.wait_for_exit(1m) is not none
+    if second.exit_code == 0 {
+      expect report.exit_code == 0 and run_command(run_review) == report
+    } else {
+      // It may be refused only if its results could be the first run's.
+      expect second.exit_code == 2 and upset is :emptied | :file_linked
+    }
   })
 }
 
