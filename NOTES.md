@@ -27,4 +27,5 @@
 - A run is refused if the results folder has a finalized series that the input lacks, or gives other assignments or shorts.
 - Saved results are refused as damaged if an allocation breaks rule 1 or 2, or if a finalized series has no members or has one twice.
 - A series that was held back stays listed as held back if it's later left out of the input.
+- A run saves in the folder that it locked, even if that's been moved or its link now leads elsewhere, and saves nothing if it's been removed. The folder may be a link, but results.json may not.
 - Results are saved once, at the end of a run. A run that's killed outright saves nothing, so a seed in its log may never have been used.

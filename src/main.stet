@@ -10,7 +10,7 @@ import ./programs { Ending, Job }
 import ./results { Results, is_finalized_as, keeps_outcomes }
 import ./review
 import ./settling
-import ./store
+import ./store { Locked }
 
 // Divides assigned option contracts among each clearing member's customers.
 type Command =
@@ -52,19 +52,25 @@ data Stop { exit_code: u8 = not_started, message: Text }
 
 // Only a run that has locked the folder writes there, and only by saving its results. That says
 // nothing about what the members' programs do.
-claim never uses files except [files.read, store.lock, store.load, store.save, exec.start]
-claim before store.save(folder, _) { store.lock(folder) returned _ }
+claim never uses files except [
+  files.read,
+  store.lock,
+  store.peek,
+  Locked.load,
+  Locked.save,
+  exec.start,
+]
 
 // What's saved has every series that was saved before, and those that were finalized are unchanged.
-claim before store.save(folder, saved) {
-  last store.load(folder) returned loaded and if loaded is some(was) { keeps_outcomes(was, saved) }
+claim before Locked.save(folder, saved) {
+  last Locked.load(folder) returned loaded and if loaded is some(was) { keeps_outcomes(was, saved) }
 }
 
 // Each series in the batch was either finalized before, from the same input, or is settled from the
 // endings of its own jobs.
-claim before store.save(_, saved) {
+claim before Locked.save(_, saved) {
   last read_batch returned all_series
-    and last store.load returned loaded
+    and last Locked.load returned loaded
     and last programs.run_all(jobs, _) returned endings
     and is_batch_done(all_series, loaded, jobs, endings, saved)
 }
@@ -111,20 +117,17 @@ fn run(options: RunOptions) -> u8 {
 }
 
 fn finalize_batch(options: RunOptions) -> u8 {
-  // Otherwise another run could finalize a series in between, which this one would then replace.
-  claim before store.load(folder) { store.lock(folder) returned _ }
-
   all_series = read_batch(options.assignments.path(), options.shorts.path())
-  folder = options.results.path()
-  _lock = store.lock(folder) catch e {
+  path = options.results.path()
+  folder = store.lock(path) catch e {
     fail Stop {
-      message: if e.reason is :busy { "another run is using {folder.display()}" } else { "{e}" },
+      message: if e.reason is :busy { "another run is using {path.display()}" } else { "{e}" },
     }
   }
 
-  var results = load(folder) else Results.new()
+  var results = load(path, () => folder.load()) else Results.new()
   if results.find_conflict(all_series) is some(name) {
-    message = "{folder.display()} is another batch's: it has {name} finalized from other input"
+    message = "{path.display()} is another batch's: it has {name} finalized from other input"
     fail Stop { message }
   }
 
@@ -136,7 +139,8 @@ fn finalize_batch(options: RunOptions) -> u8 {
 }
 
 fn print_review(folder: Path) -> u8 {
-  results = load(folder) else fail Stop { message: "there are no results in {folder.display()}" }
+  results = load(folder, () => store.peek(folder))
+    else fail Stop { message: "there are no results in {folder.display()}" }
   report = review.report(results)
   io.write_stdout(report.text) catch e {
     fail Stop { exit_code: output_lost, message: "the report is incomplete: {e}" }
@@ -165,8 +169,8 @@ fn read_csv<T: Owned>(file: Path, parse: fn(Str) -> T fails batch.Invalid) -> T 
   parse(text) catch e { fail Stop { message: "{file.display()}: {e.message}" } }
 }
 
-fn load(folder: Path) -> Results? {
-  store.load(folder) catch e {
+fn load(folder: Path, read_results: fn() -> Results? fails io.Error | store.Damaged) -> Results? {
+  read_results() catch e {
     message = match e {
       io.Error(cause) => "{cause}"
       store.Damaged(damaged) => "the results in {folder.display()} are damaged: {damaged.cause}"
@@ -176,8 +180,8 @@ fn load(folder: Path) -> Results? {
   }
 }
 
-fn save(folder: Path, results: Results) {
-  store.save(folder, results) catch e {
+fn save(folder: Locked, results: Results) {
+  folder.save(results) catch e {
     fail Stop { exit_code: output_lost, message: "the results may not have been saved: {e}" }
   }
 }

@@ -6,24 +6,33 @@ import ./results { Results }
 // The file isn't one that a run could have written.
 pub data Damaged { cause: Text }
 
-fn file_in(folder: Path) -> Path { "{folder}/results.json" }
+const file_name = "results.json"
 
-// Keeps other runs out of the folder until the result is dropped.
-pub fn lock(folder: Path) -> io.Lock {
-  io.make_folders(folder)
-  io.lock("{folder}/", wait: 0s)
+// A folder that other runs are kept out of until this is dropped. It's held open, because its path
+// may come to name another folder, with another run's results.
+pub type Locked { folder: io.Folder, lock: io.Lock }
+
+pub fn lock(path: Path) -> Locked {
+  folder = io.Folder.open_or_create(path)
+  lock = folder.lock(wait: 0s)
+  Locked { folder, lock }
 }
 
 // Returns none if nothing has been saved there.
-pub fn load(folder: Path) -> Results? {
-  saved = io.read(file_in(folder)) catch io.Error { reason: :missing, .. } { return none }
+pub fn Locked.load(self) -> Results? { read_from(@folder) }
+
+pub fn Locked.save(self, results: Results) { @folder.save(file_name, json.encode(results) + "\n") }
+
+// Reads the results without waiting for a run that's using them. Returns none if there are none.
+pub fn peek(path: Path) -> Results? {
+  read_from(io.Folder.open_to_read(path) catch io.Error { reason: :missing, .. } { return none })
+}
+
+fn read_from(folder: io.Folder) -> Results? {
+  saved = folder.read(file_name) catch io.Error { reason: :missing, .. } { return none }
 
   // A run may have stopped between replacing the file and syncing. Staff mustn't be shown a
   // finalization that a power cut could still undo.
-  io.sync(folder)
+  folder.sync()
   json.decode_strict<Results>(saved) catch e { fail Damaged { cause: "{e}" } }
-}
-
-pub fn save(folder: Path, results: Results) {
-  io.save(file_in(folder), json.encode(results) + "\n")
 }
