@@ -30,14 +30,19 @@ run_batch() {
     --results results --timeout 3s --jobs 16
 }
 
-# terminate_after PID COMMAND... sends SIGTERM once the command succeeds, and expects PID to end by it.
-terminate_after() {
-  runner=$1
-  shift
+# wait_until COMMAND... waits for the command to succeed, for up to 30 seconds.
+wait_until() {
   for _ in $(seq 300); do
     if "$@"; then break; fi
     sleep 0.1
   done
+}
+
+# terminate_after PID COMMAND... sends SIGTERM once the command succeeds, and expects PID to end by it.
+terminate_after() {
+  runner=$1
+  shift
+  wait_until "$@"
   kill -TERM "$runner"
   code=0
   wait "$runner" || code=$?
@@ -118,3 +123,23 @@ printf '%s\n' long,crashes,ann,400000000 long,crashes,bob,400000000 >> shorts.cs
 terminate_after $! grep -qs 'random fallback' stderr
 expect_text stdout '2 series finalized, 0 held back'
 expect_text results/results.json '"long":{"status":"finalized"'
+
+# A program with more input than a pipe holds has to wait while the runner is suspended.
+new_batch ../suspended
+member big "touch started; sleep 1; cat > /dev/null; $answer"
+seq -f S-big,big,other%g,1 20000 >> shorts.csv
+"$PROGRAM" run --assignments assignments.csv --shorts shorts.csv --programs programs \
+  --results results --timeout 4s > stdout 2> stderr &
+wait_until test -e started
+kill -STOP $!
+sleep 5
+kill -CONT $!
+wait $!
+diff /dev/null stderr
+
+# So it does while the runner waits for its log to be read, as by a pager.
+rm -r results
+for n in $(seq 200); do member "crashes$n" 'printf %0500d 0 >&2; exit 1'; done
+run_batch 2>&1 | { sleep 6; cat > log; }
+expect_text log '201 series finalized, 0 held back'
+if grep 'member="big"' log; then echo "the runner's wait was counted against a program"; exit 1; fi
