@@ -70,6 +70,38 @@ test "a program has 30 seconds, unless the operator sets a limit" {
   })
 }
 
+type Seconds = Int where 0 <= it <= 60
+
+// M1 has more input than a pipe holds, so it depends on the runner. M2 never ends.
+test "a program is only timed out for its own slowness, however the runner is held up" (
+  stall_at: Seconds,
+  stall: Seconds,
+) {
+  with_batch(() => {
+    others = List.filled_by(100, n => "\nA,M1,{"x".repeat(2000)}{n},1")
+    write_file("s.csv", shorts + others.join(""))
+    steps: List<exec.ScriptStep> = [
+      :sleep(20s),
+      :read_to_end,
+      :sleep(9s),
+      :stdout("ann 3\nbob 4\n"),
+    ]
+    Exec.register("/bin/M1", Script { steps })
+    install("M2", "cy 3\n", time: 1h)
+
+    process = start_command(run_batch)
+    _ = tasks.sleep(Duration.from_seconds(stall_at) / 2)
+    process.signal(:stop)
+    _ = tasks.sleep(Duration.from_seconds(stall))
+    process.signal(:cont)
+
+    expect process.wait_for_exit(32s - Duration.from_seconds(stall_at) / 2) == 0
+    failures = process.stderr().lines().filter(line => line.contains("program failed"))
+    expect failures
+      == [`warn: program failed series="A" member="M2" cause="timed out after 30s" stderr=""`]
+  })
+}
+
 test "four programs run at once, unless the operator sets a number" {
   with_batch(() => {
     write_file("a.csv", "{assignments}C,M3,0\nD,M3,0\nE,M3,0\n")
