@@ -17,6 +17,7 @@
 ## Other rules
 - A program's output may have blank lines and extra spaces. It's rejected if it names an account twice, or is longer than 64 KiB plus 256 bytes and the name for each account.
 - A program that prints a right answer and then hangs or exits with an error has still failed.
+- Time in which the runner is stalled, as when it's suspended or nobody is reading its log, doesn't count against a program's limit, beyond 200 ms for each stall.
 - A program gets no arguments, and none of the runner's variables but PATH. Any process that it starts is killed when it ends.
 - Copies of one member's program may run at the same time, for different series.
 - Every program of a series is run even if the series is then held back, and is run again when the series is retried. Its first answer isn't kept.

@@ -1,7 +1,6 @@
 // Runs the members' programs, several at a time, each with a time limit.
 //
-// Nothing slow belongs in this loop. A program's clock runs while the loop is busy elsewhere, and
-// its member mustn't time out because the runner was drawing lots or waiting for the disk.
+// Nothing slow belongs in this loop, since the programs may be waiting for it to feed or read them.
 import children { Children }
 import exec
 import logging
@@ -22,14 +21,29 @@ pub type Ending =
 // How much of the end of a program's standard error is kept for the log.
 const error_bytes = 500
 
+// The loop comes round at least this often, unless the runner is stalled.
+const longest_wait = 100ms
+
+// Measures the time that the runner has spent attending to its programs. It leaves out a stall, as
+// when the runner is suspended or nobody reads its log, which a member mustn't be timed out for.
+type Stopwatch { elapsed: Duration = 0s, updated_at: MonotonicTime }
+
+fn Stopwatch.update(edit self) {
+  now = Clock.monotonic()
+  @elapsed += min(now - @updated_at, longest_wait * 2)
+  @updated_at = now
+}
+
 // What a running program has written so far.
 type Written { room: Int, output: List<u8> = [], errors: List<u8> = [], is_too_long: Bool = false }
 
 type Runner {
   jobs: [Job],
   options: Options,
-  processes: Children<Int>,  // These and `running` are keyed by the job's index.
+  stopwatch: Stopwatch,
+  processes: Children<Int>,  // These and the two maps are keyed by the job's index.
   running: Map<Int, Written> = Map(),
+  deadlines: Map<Int, Duration> = Map(),  // by the stopwatch, for those that still have time
   endings: List<Ending>,
 }
 
@@ -40,6 +54,7 @@ pub fn run_all(jobs: [Job], options: Options) -> List<Ending> {
   var runner = Runner {
     jobs,
     options,
+    stopwatch: Stopwatch { updated_at: Clock.monotonic() },
     processes: Children<Int>.new(max_queued_bytes: 0),  // A first send may be of any size.
     endings: List.filled(jobs.size, Ending.incomplete("the run was interrupted")),
   }
@@ -51,9 +66,9 @@ pub fn run_all(jobs: [Job], options: Options) -> List<Ending> {
       next += 1
 
       // Starts take time, and the programs that are running mustn't wait for their input meanwhile.
-      tasks.limit_waits(0s, () => runner.processes.wait())
+      runner.wait(0s)
     } else {
-      runner.processes.wait()
+      runner.wait(longest_wait)
     }
 
     // The signal that stops the runner may have reached the programs too, and that's not a crash.
@@ -78,13 +93,28 @@ fn Runner.start(edit self, index: Int) {
   // The operator chose the folder and what's in it, and a program there may be a link.
   program: Path = "{@options.folder}/{job.assignment.member}"
   started = exec.start("{program.any_links()}", start_options)
-  if not @processes.add(index, started, @options.timeout) { panic("each job is started once") }
+  if not @processes.add(index, started) { panic("each job is started once") }
 
+  @stopwatch.update()
+  @deadlines[index] = @stopwatch.elapsed + @options.timeout
   @running[index] = Written { room: protocol.max_answer_bytes(job.assignment) }
 
   // This is refused only if the program didn't start, which is reported as its exit.
   _ = @processes.send(index, protocol.write_request(job.series, job.assignment))
   @processes.close(index)
+}
+
+// Feeds and reads the programs until there's an event, and times out those whose time is up.
+fn Runner.wait(edit self, at_most: Duration) {
+  var limit = at_most
+  for _, deadline in @deadlines { limit = min(limit, deadline - @stopwatch.elapsed) }
+  tasks.limit_waits(max(limit, 0s), () => @processes.wait())
+
+  @stopwatch.update()
+  for index in @deadlines.keys().filter(index => @deadlines[index] <= @stopwatch.elapsed) {
+    @deadlines.swap_remove(index)
+    @processes.set_time_limit(index, 0s)
+  }
 }
 
 fn Runner.handle_events(edit self) {
@@ -111,6 +141,7 @@ fn Written.add_errors(edit self, bytes: [u8]) {
 
 fn Runner.finish(edit self, index: Int, status: exec.ExitStatus) {
   written = @running.swap_remove(index) else panic("a program exits once")
+  @deadlines.swap_remove(index)
   ending = if written.is_too_long {
     Ending.failed("output rejected: {protocol.Rejection.too_long}")
   } else {
