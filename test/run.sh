@@ -104,6 +104,18 @@ expect_text stdout '9 series finalized, 2 held back'
 expect_text results/results.json 'stuck: the run was interrupted'
 if kill -0 "$(cat stuck.pid)" 2> /dev/null; then echo "a program is still running"; exit 1; fi
 
+# A shutdown signals every process, and may reach a program just before the runner.
+new_batch ../shutdown
+member victim 'echo $$ > victim.pid; exec sleep 600'
+"$PROGRAM" run --assignments assignments.csv --shorts shorts.csv --programs programs \
+  --results results > stdout 2> stderr &
+wait_until test -s victim.pid
+kill -TERM "$(cat victim.pid)"
+sleep 0.05
+kill -TERM $! 2> /dev/null || true
+wait $! || true
+expect_text stdout '0 series finalized, 1 held back'
+
 # A program's clock runs from its start, so it has to be fed while the others are still starting.
 new_batch ../many
 for n in $(seq 100); do member "early$n" "read -r line; : > fed; $answer"; done
