@@ -349,6 +349,31 @@ test "a signal holds back the unfinished series, and the next run finishes them"
   })
 }
 
+type Lead = Int where 0 <= it <= 400
+
+// A program may handle the signal, and then exit with any code and any part of its answer.
+test "a program that ends just before a signal isn't blamed, and one that ended earlier is" (
+  lead_ms: Lead,
+  code: u8,
+  is_last: Bool,
+) {
+  with_batch(() => {
+    write_file("a.csv", assignments.replace("A,M2", "C,M2"))
+    write_file("s.csv", shorts.replace("A,M2", "C,M2"))
+    install("M1", "ann 3\nbob 4\n", time: if is_last { 1s } else { 20s })
+    Exec.register("/bin/M2", Script { steps: [:sleep(9s)], code })
+    Exec.register("/bin/M3", Script { steps: [:sleep(10s), :stdout("dee")], code })
+
+    process = start_command(run_batch)
+    scenarios.wait_for(1s, () => Exec.calls.size == 3)
+    _ = tasks.sleep(10s + Duration.from_ms(lead_ms))
+    process.signal(:term)
+    _ = process.wait_for_exit(1s)
+    report = run_command(run_review).stdout.lines()
+    expect report.has("B: HELD BACK") and report.has("C: finalized")
+  })
+}
+
 test "a signal while the input is being read ends the run, with nothing started or saved" {
   with_batch(() => {
     scenarios.set_disk_fault(:slow(2s))
