@@ -20,6 +20,7 @@
 - Time in which the runner is stalled, as when it's suspended or nobody is reading its log, doesn't count against a program's limit, beyond 200 ms for each stall.
 - A program gets no arguments, and none of the runner's variables but PATH. Any process that it starts is killed when it ends.
 - Copies of one member's program may run at the same time, for different series.
+- A shutdown may signal the programs before the runner, so a run waits half a second before it believes how a program ended. A program that's killed longer before the runner than that has crashed.
 - Every program of a series is run even if the series is then held back, and is run again when the series is retried. Its first answer isn't kept.
 - The last 500 bytes of a program's standard error are logged if it times out, crashes or writes too much.
 - Each random allocation has a fresh seed of its own, which the operator can't choose. The order of the shorts doesn't affect the draw, which takes the accounts in the order of their names' bytes.

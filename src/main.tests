@@ -365,7 +365,7 @@ test "a program that ends just before a signal isn't blamed, and one that ended 
     Exec.register("/bin/M3", Script { steps: [:sleep(10s), :stdout("dee")], code })
 
     process = start_command(run_batch)
-    scenarios.wait_for(1s, () => Exec.calls.size == 3)
+    while Exec.calls.size < 3 { _ = tasks.sleep(1ms) }
     _ = tasks.sleep(10s + Duration.from_ms(lead_ms))
     process.signal(:term)
     _ = process.wait_for_exit(1s)

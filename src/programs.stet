@@ -37,6 +37,12 @@ fn Stopwatch.update(edit self) {
 // What a running program has written so far.
 type Written { room: Int, output: List<u8> = [], errors: List<u8> = [], is_too_long: Bool = false }
 
+// A shutdown's signal may end a program before it reaches the runner, and that's not a crash. So an
+// ending only counts once the runner has gone this long without being canceled.
+const confirm_after = 500ms
+
+type Unconfirmed { index: Int, ending: Ending, counts_at: Duration }
+
 type Runner {
   jobs: [Job],
   options: Options,
@@ -44,6 +50,7 @@ type Runner {
   processes: Children<Int>,  // These and the two maps are keyed by the job's index.
   running: Map<Int, Written> = Map(),
   deadlines: Map<Int, Duration> = Map(),  // by the stopwatch, for those that still have time
+  unconfirmed: Deque<Unconfirmed> = Deque(),
   endings: List<Ending>,
 }
 
@@ -60,7 +67,7 @@ pub fn run_all(jobs: [Job], options: Options) -> List<Ending> {
   }
 
   var next = 0
-  while (next < jobs.size or not runner.running.is_empty()) and not tasks.is_canceled() {
+  while (next < jobs.size or runner.is_busy()) and not tasks.is_canceled() {
     if next < jobs.size and runner.running.size < options.max_running {
       runner.start(next)
       next += 1
@@ -71,13 +78,17 @@ pub fn run_all(jobs: [Job], options: Options) -> List<Ending> {
       runner.wait(longest_wait)
     }
 
-    // The signal that stops the runner may have reached the programs too, and that's not a crash.
-    if not tasks.is_canceled() { runner.handle_events() }
+    if not tasks.is_canceled() {
+      runner.handle_events()
+      runner.confirm_endings()
+    }
   }
 
   runner.processes.stop_all()
   take runner.endings
 }
+
+fn Runner.is_busy(self) -> Bool { not @running.is_empty() or not @unconfirmed.is_empty() }
 
 fn Runner.start(edit self, index: Int) {
   job = @jobs[index]
@@ -158,7 +169,18 @@ fn Runner.finish(edit self, index: Int, status: exec.ExitStatus) {
     ])
   }
 
-  @endings[index] = ending
+  @unconfirmed.push_back(Unconfirmed {
+    index,
+    ending,
+    counts_at: @stopwatch.elapsed + confirm_after,
+  })
+}
+
+fn Runner.confirm_endings(edit self) {
+  while @unconfirmed.first() is some(oldest) and oldest.counts_at <= @stopwatch.elapsed {
+    Unconfirmed { index, ending, .. } = @unconfirmed.pop_front() else panic("it has a first")
+    @endings[index] = ending
+  }
 }
 
 fn ending_of(status: exec.ExitStatus, output: [u8], timeout: Duration) -> Ending {
