@@ -155,3 +155,9 @@ for n in $(seq 200); do member "crashes$n" 'printf %0500d 0 >&2; exit 1'; done
 run_batch 2>&1 | { sleep 6; cat > log; }
 expect_text log '201 series finalized, 0 held back'
 if grep 'member="big"' log; then echo "the runner's wait was counted against a program"; exit 1; fi
+
+# A program's output may still be on its way through a helper, such as tee, when the program exits.
+new_batch ../helpers
+member relayed "mkfifo relay; (sleep 0.05; cat) < relay & exec > relay; $answer"
+expect_exit 0 run_batch
+diff /dev/null stderr
