@@ -159,5 +159,21 @@ if grep 'member="big"' log; then echo "the runner's wait was counted against a p
 # A program's output may still be on its way through a helper, such as tee, when the program exits.
 new_batch ../helpers
 member relayed "mkfifo relay; (sleep 0.05; cat) < relay & exec > relay; $answer"
+member logged "exec bash -c 'exec > >(tee /dev/null); $answer'"
+member split 'echo ann 3; (sleep 0.05; echo bob 4) &'
+member detached "setsid sh -c 'sleep 0.05; $answer' &"
+
+# A helper that never ends doesn't cost a right answer, even one that comes near the limit.
+member daemon "sleep 600 & $answer"
+member tardy "sleep 600 & sleep 2.2; $answer"
+
+# Nor does a helper make up for a program's failure.
+member exits "sleep 600 & sleep 2.2; $answer; exit 9"
+member hangs "trap 'exit 0' TERM; $answer; sleep 600 & wait"
+member spoiled "$answer; (sleep 0.05; echo eve 1) &"
+
 expect_exit 0 run_batch
-diff /dev/null stderr
+expect_text stderr 'member="exits" cause="crashed with exit code 9"'
+expect_text stderr 'member="hangs" cause="timed out after 3s"'
+expect_text stderr "member=\"spoiled\" cause=\"eve isn't one of the member's accounts"
+test "$(grep -c 'random fallback' stderr)" = 3
