@@ -18,7 +18,7 @@
 - A program's output may have blank lines and extra spaces. It's rejected if it names an account twice, or is longer than 64 KiB plus 256 bytes and the name for each account.
 - A program that prints a right answer and then hangs or exits with an error has still failed.
 - Time in which the runner is stalled, as when it's suspended or nobody is reading its log, doesn't count against a program's limit, beyond 200 ms for each stall.
-- A program gets no arguments, and none of the runner's variables but PATH. Any process that it starts is killed when it ends.
+- A program gets no arguments, and none of the runner's variables but PATH. Any process that it starts is killed a second after it ends, or at its time limit if that's sooner. What such a process prints until then is part of the answer.
 - Copies of one member's program may run at the same time, for different series.
 - A shutdown may signal the programs before the runner, so a run waits half a second before it believes how a program ended. A program that's killed longer before the runner than that has crashed.
 - Every program of a series is run even if the series is then held back, and is run again when the series is retried. Its first answer isn't kept.

@@ -21,6 +21,10 @@ pub type Ending =
 // How much of the end of a program's standard error is kept for the log.
 const error_bytes = 500
 
+// How long the processes that a program started may outlast it. One such as tee may still have its
+// answer.
+const helper_time = 1s
+
 // The loop comes round at least this often, unless the runner is stalled.
 const longest_wait = 100ms
 
@@ -96,7 +100,7 @@ fn Runner.start(edit self, index: Int) {
     input: :pipe,
     output: :pipe,
     error: :pipe,
-    group: :tree(0s),  // Whatever the program starts ends with it.
+    group: :tree(helper_time),
     settings: [exec.unset("*")],
     input_permit: exec.any_input(),
   }
@@ -134,9 +138,16 @@ fn Runner.handle_events(edit self) {
       :output(index, bytes) => if not @running[index].add_output(bytes) { @processes.stop(index) }
       :error(index, bytes) => @running[index].add_errors(bytes)
       :writable(_) => {}
-      :exited(index, exit) => @finish(index, exit.status)
+      :exited(index, exit) => @finish(index, own_status(exit))
     }
   }
+}
+
+// A program that exited in time hasn't timed out, even if the limit came while its helpers ran on.
+// It can't have exited in answer to the timeout, which kills it without warning.
+fn own_status(exit: exec.RunResult) -> exec.ExitStatus {
+  if exit.status is :timed_out and exit.stop_result is some(:exited(code)) { return :exited(code) }
+  exit.status
 }
 
 // Returns false if the output is now too long.
