@@ -67,6 +67,11 @@ test "an account's name can't start with a byte-order mark" {
   expect problem_with(shorts: "A,M1,\u{feff}ann,1\n").contains("byte-order mark")
 }
 
+// The series is the first column, so that's where joining two exported files leaves the mark.
+test "a short isn't dropped because its series starts with a byte-order mark" {
+  expect problem_with("A,M1,7\n", "A,M1,ann,7\n\u{feff}A,M1,bob,1000\n").contains("byte-order mark")
+}
+
 test "a program can name any account that's accepted" (name: Text) {
   account = "{each("", "\u{feff}", "\u{200b}", "\u{c}", "\u{85}")}{name}".replace("\"", "\"\"")
   batch = read_batch("A,M1,1\n", "A,M1,\"{account}\",1\n") catch _ { return }
