@@ -1,3 +1,4 @@
+import unicode
 import ./protocol
 
 const assignments_header = "series,member,contracts\n"
@@ -70,6 +71,32 @@ test "an account's name can't start with a byte-order mark" {
 // The series is the first column, so that's where joining two exported files leaves the mark.
 test "a short isn't dropped because its series starts with a byte-order mark" {
   expect problem_with("A,M1,7\n", "A,M1,ann,7\n\u{feff}A,M1,bob,1000\n").contains("byte-order mark")
+}
+
+// Every character that shows as nothing or as a space.
+fn unseen_chars() -> List<Char> {
+  chars = List.filled_by(0x11_0000, code => code).filter_map(code => Char.of(u32(code)))
+  chars.filter(c => c.is_space() or unicode.is_default_ignorable(c))
+}
+
+test "a row whose names look like another's is refused, or is read as having those names" {
+  (start, end) = each(("", "X Y"), ("X", "Y"), ("X Y", ""))
+  for c in unseen_chars() {
+    // Between two letters, only a space looks like a space.
+    if start == "X" and not c.is_space() { continue }
+
+    for names in ["\"{start}{c}{end}\",M1", "X Y,\"{c}M1\"", "X Y,\"M1{c}\""] {
+      batch = read_batch("X Y,M1,1\n", "X Y,M1,ann,1\n{names},bob,1\n") catch _ { continue }
+      expect batch[0].assignments[0].shorts.keys() == ["ann", "bob"]
+    }
+
+    expect problem_with("X Y,M1,1\n\"{start}{c}{end}\",M1,1\n") != "none"
+    expect problem_with(shorts: "X Y,M1,ann,1\nX Y,M1,\"ann{c}\",1\n") != "none"
+  }
+}
+
+test "names may have letters, accents and symbols of any script" {
+  expect problem_with("日経 225 €,Société,1\n", "日経 225 €,Société,e\u{301}-№1,1\n") == "none"
 }
 
 test "a program can name any account that's accepted" (name: Text) {
