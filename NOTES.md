@@ -24,7 +24,7 @@
 - Every program of a series is run even if the series is then held back, and is run again when the series is retried. Its first answer isn't kept.
 - The last 500 bytes of a program's standard error are logged if it times out, crashes or writes too much.
 - Each random allocation has a fresh seed of its own, which the operator can't choose. The order of the shorts doesn't affect the draw, which takes the accounts in the order of their names' bytes.
-- An account's or a member's name is one word, a member's has no slash, and an account's doesn't start with a byte-order mark. Spaces around a cell are dropped, and case matters. An account belongs to its member, so two members may use the same name.
+- An account's or a member's name is one word, and a member's has no slash. No name has an invisible character, such as a byte-order mark, or any space but the ordinary one. Spaces around a cell are dropped, and case matters. An account belongs to its member, so two members may use the same name.
 - A repeated assignment or short stops the run before any program starts. Shorts with no assignment are ignored.
 - A run is refused if the results folder has a finalized series that the input lacks, or gives other assignments or shorts.
 - Saved results are refused as damaged if an allocation breaks rule 1 or 2, or if a finalized series has no members or has one twice.

@@ -1,5 +1,6 @@
 // Reads a batch from its two CSV files.
 import csv
+import unicode
 import ./positions { Assignment, Contracts, Shorts }
 
 // An option series, with an assignment for each member that has to deliver in it.
@@ -13,18 +14,25 @@ pub spec fn has_distinct_names(all_series: [Series]) -> Bool {
 
 // Names go into the lines of a program's input, where a space or a line break would change what's
 // meant. A member's name is also the file name of its program.
-type SeriesName = Text where is_printable(it), "can't be blank or have control characters"
-type MemberName = Text where is_word(it) and is_file_name(it), "must be one word, and a file name"
+type SeriesName = Text
+  where is_visible(it),
+    "can't be blank, or have invisible or control characters, such as a byte-order mark"
 
-// A program's output may start with a byte-order mark, which mustn't be taken from a name.
+type MemberName = Text
+  where is_word(it) and is_file_name(it), "must be one visible word, and a file name"
+
 type AccountName = Text
-  where is_word(it) and not it.starts_with("\u{feff}"), "must be one word, with no byte-order mark"
+  where is_word(it), "must be one word, with no byte-order mark or other invisible character"
 
-fn is_printable(name: Str) -> Bool {
-  not name.is_blank() and not name.chars.any(c => c.is_unsafe_to_print() or c is '\t' | '\n' | '\r')
+// Rows are matched by their names, so a character that can't be seen would keep a short from its
+// assignment, or hide a repeated row.
+fn is_visible(name: Str) -> Bool {
+  not name.is_blank() and name.chars.all(c => {
+    c == ' ' or not (c.is_space() or c.is_unsafe_to_print() or unicode.is_default_ignorable(c))
+  })
 }
 
-fn is_word(name: Str) -> Bool { is_printable(name) and not name.chars.any(c => c.is_space()) }
+fn is_word(name: Str) -> Bool { is_visible(name) and not name.has(' ') }
 fn is_file_name(name: Str) -> Bool { not name.has('/') and name != "." and name != ".." }
 
 data AssignmentRow is csv.Csv { series: SeriesName, member: MemberName, contracts: Contracts }

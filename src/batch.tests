@@ -1,4 +1,3 @@
-import unicode
 import ./protocol
 
 const assignments_header = "series,member,contracts\n"
