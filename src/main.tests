@@ -214,6 +214,17 @@ test "a run that can't save doesn't say that anything is finalized" {
   })
 }
 
+test "a run that can't print its summary says so, and that the results were saved" {
+  with_batch(() => {
+    process = start_command(run_batch, has_piped_output: true)
+    process.close_output()
+    expect process.wait_for_exit(10s) == 3
+    expect process.stderr()
+      .starts_with("allocate: the results were saved, but the summary was lost: ")
+    expect run_command(run_review).exit_code == 0
+  })
+}
+
 test "a folder with another batch's results is refused" {
   with_batch(() => {
     expect run_command(run_batch).exit_code == 0

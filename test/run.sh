@@ -95,6 +95,9 @@ test "$(grep -c 'allocated at RANDOM' stdout)" = 6
 test "$(grep -c 'allocated by its program' stdout)" = 3
 test "$(tail -n 1 stdout)" = '9 series finalized, 1 held back'
 
+# A full disk under standard output has the exit code that README.md gives.
+expect_exit 3 eval 'run_batch > /dev/full'
+
 # SIGTERM holds back what's unfinished, and leaves no program running.
 member stuck 'echo $$ > stuck.pid; exec sleep 600'
 "$PROGRAM" run --assignments assignments.csv --shorts shorts.csv --programs programs \
