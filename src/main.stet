@@ -133,9 +133,19 @@ fn finalize_batch(options: RunOptions) -> u8 {
 
   pending = all_series.filter(series => not results.is_finalized(series.name))
   settling.settle_all(edit results, pending, run_programs(pending, options))
-  tasks.uncanceled(forever, () => save(folder, results))
-  Console.print(review.summary(results))
+  tasks.uncanceled(forever, () => {
+    save(folder, results)
+    print_summary(results)
+  })
+
   if results.held_count() == 0 { 0 } else { needs_attention }
+}
+
+fn print_summary(results: Results) {
+  io.write_stdout("{review.summary(results)}\n") catch e {
+    message = "the results were saved, but the summary was lost: {e}"
+    fail Stop { exit_code: output_lost, message }
+  }
 }
 
 fn print_review(folder: Path) -> u8 {
