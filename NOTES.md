@@ -5,6 +5,11 @@
 - **What if a member is assigned more contracts than its customers are short?** No allocation can be right, so the whole series is held back.
 - **Is a program that can't be started a crash?** Here it isn't, and the series is held back. The fault may be the clearing house's, such as a wrong folder, and a finalized series can't be undone.
 - **Which shorts are eligible, and which accounts are a member's?** Here both are the member's rows for that series in the shorts file. A program that names any other account is rejected, even if it gives that account 0.
+- **Should a short that matches no assignment be reported?** Here it's ignored, since most series have no exercises. But a short whose series or member is misspelled, even by its case, is then left out of a final allocation with no warning.
+- **Can the input files carry a row count or a total?** Here they don't, so a file that's cut short, even within its last number, is finalized as it stands.
+- **Is exit code 126 or 127 a crash?** Here it is, like any other. But a script gives those when its interpreter or sandbox is missing, as with `#!/usr/bin/env`, and that may be the clearing house's fault. The alternative is to hold the series back, which would let a member do so at will.
+- **Must the results be safe from the people who run the batch?** Here they aren't. An edit that leaves them consistent passes the review, and an operator can get a new draw by deleting them, or by killing a run before it saves. Only the log would show it.
+- **Should a run stop if its log can't be written?** Here it carries on and may exit with 0. Each seed and its cause are still in the results.
 
 ## Rules that must always hold
 1. A series is finalized only when each member's allocations are non-negative, name only that member's accounts and sum exactly to the contracts it was assigned.
