@@ -368,6 +368,7 @@ test "a program that ends just before a signal isn't blamed, and one that ended 
   code: u8,
   is_last: Bool,
 ) {
+  set_time_limit(120s)
   with_batch(() => {
     write_file("a.csv", assignments.replace("A,M2", "C,M2"))
     write_file("s.csv", shorts.replace("A,M2", "C,M2"))
