@@ -1,25 +1,23 @@
 # Notes
 
 ## Open questions about the spec
-- **May a member's own program give an account more than its open short?** SPEC.md forbids that only for a random allocation. Here such output is rejected too, since a customer would have to deliver contracts that they never wrote.
-- **What if a member is assigned more contracts than its customers are short?** No allocation can be right, so the whole series is held back.
-- **Is a program that can't be started a crash?** Here it isn't, and the series is held back. The fault may be the clearing house's, such as a wrong folder, and a finalized series can't be undone.
-- **Which shorts are eligible, and which accounts are a member's?** Here both are the member's rows for that series in the shorts file. A program that names any other account is rejected, even if it gives that account 0.
-- **Should a short that matches no assignment be reported?** Here it's ignored, since most series have no exercises. But a short whose series or member is misspelled, even by its case, is then left out of a final allocation with no warning.
 - **Can the input files carry a row count or a total?** Here they don't, so a file that's cut short, even within its last number, is finalized as it stands.
-- **Is exit code 126 or 127 a crash?** Here it is, like any other. But a script gives those when its interpreter or sandbox is missing, as with `#!/usr/bin/env`, and that may be the clearing house's fault. The alternative is to hold the series back, which would let a member do so at will.
-- **Must the results be safe from the people who run the batch?** Here they aren't. An edit that leaves them consistent passes the review, and an operator can get a new draw by deleting them, or by killing a run before it saves. Only the log would show it.
-- **Should a run stop if its log can't be written?** Here it carries on and may exit with 0. Each seed and its cause are still in the results.
 
 ## Rules that must always hold
 1. A series is finalized only when each member's allocations are non-negative, name only that member's accounts and sum exactly to the contracts it was assigned.
-2. No customer is allocated more than their open short position.
+2. No customer is allocated more than their open short position, whether by a draw or by the member's own program.
 3. A random allocation always sums to the assignment, and the same seed gives the same result, in every later release too.
 4. A program that times out, crashes or fails the checks gets a random allocation, with its seed recorded. A program that answers correctly keeps its answer.
 5. Every series in a batch ends up finalized or held back. None is dropped.
 6. A finalized series never changes.
 
 ## Other rules
+- A member's accounts, and its eligible shorts, are its rows for that series in the shorts file. A program that names any other account is rejected, even if it gives that account 0.
+- An assignment above the member's shorts holds the whole series back. So does a program that can't be started, since the fault may be the clearing house's.
+- Exit codes 126 and 127 are crashes, even if a script's interpreter is missing, since a member mustn't be able to hold a series back at will.
+- A short that matches no assignment is ignored, since most series have no exercises.
+- The results needn't be safe from the people who run the batch.
+- A run carries on if its log can't be written, and may exit with 0. Each seed and its cause are still in the results.
 - A program's output may have blank lines and extra spaces. It's rejected if it names an account twice, or is longer than 64 KiB plus 256 bytes and the name for each account.
 - A program that prints a right answer and then hangs or exits with an error has still failed.
 - Time in which the runner is stalled, as when it's suspended or nobody is reading its log, doesn't count against a program's limit, beyond 200 ms for each stall.
@@ -30,7 +28,7 @@
 - The last 500 bytes of a program's standard error are logged if it times out, crashes or writes too much.
 - Each random allocation has a fresh seed of its own, which the operator can't choose. The order of the shorts doesn't affect the draw, which takes the accounts in the order of their names' bytes.
 - An account's or a member's name is one word, and a member's has no slash. No name has an invisible character, such as a byte-order mark, or any space but the ordinary one. Spaces around a cell are dropped, and case matters. An account belongs to its member, so two members may use the same name.
-- A repeated assignment or short stops the run before any program starts. Shorts with no assignment are ignored.
+- A repeated assignment or short stops the run before any program starts.
 - A run is refused if the results folder has a finalized series that the input lacks, or gives other assignments or shorts.
 - Saved results are refused as damaged if an allocation breaks rule 1 or 2, or if a finalized series has no members or has one twice.
 - A series that was held back stays listed as held back if it's later left out of the input.

@@ -107,6 +107,20 @@ expect_text stdout '9 series finalized, 2 held back'
 expect_text results/results.json 'stuck: the run was interrupted'
 if kill -0 "$(cat stuck.pid)" 2> /dev/null; then echo "a program is still running"; exit 1; fi
 
+# A member can't hold a series back with the codes that a shell gives for a missing command.
+new_batch ../codes
+member denied 'exit 126'
+member missing 'exec env no-such-interpreter'
+expect_exit 0 run_batch
+expect_text stderr 'member="denied" cause="crashed with exit code 126"'
+expect_text stderr 'member="missing" cause="crashed with exit code 127"'
+
+# A run carries on if its log can't be written, and the seeds are still in the results.
+rm -r results
+expect_exit 0 eval 'run_batch 2> /dev/full'
+expect_exit 0 "$PROGRAM" review --results results
+test "$(grep -c 'allocated at RANDOM with seed [0-9]' stdout)" = 2
+
 # A shutdown signals every process, and may reach a program just before the runner.
 new_batch ../shutdown
 member victim 'echo $$ > victim.pid; exec sleep 600'
