@@ -14,6 +14,7 @@ const shorts = """
   A,M1,bob,4
   A,M2,cy,3
   B,M3,dee,5
+
   """
 
 const run_batch = "run --assignments a.csv --shorts s.csv --programs /bin --results out"
@@ -78,7 +79,7 @@ test "a program is only timed out for its own slowness, however the runner is he
   stall: Seconds,
 ) {
   with_batch(() => {
-    others = List.filled_by(100, n => "\nA,M1,{"x".repeat(2000)}{n},1")
+    others = List.filled_by(100, n => "A,M1,{"x".repeat(2000)}{n},1\n")
     write_file("s.csv", shorts + others.join(""))
     steps: List<exec.ScriptStep> = [
       :sleep(20s),
@@ -446,7 +447,7 @@ test "the review shows each allocation, how it was made, and what was held back"
 
 test "the review shows 0 for an account that the program left out" {
   with_batch(() => {
-    write_file("s.csv", "{shorts}\nB,M3,eve,9")
+    write_file("s.csv", "{shorts}B,M3,eve,9\n")
     expect run_command(run_batch).exit_code == 0
     expect run_command(run_review).stdout.lines().has("    eve          9          0")
   })
