@@ -133,6 +133,29 @@ test "bad input or options stop the run before any program starts" {
   })
 }
 
+fn refused_as_cut(file: Str) -> CommandResult {
+  stderr = "allocate: {file}: its last line has no line ending, so it may be cut short\n"
+  CommandResult { exit_code: 2, stderr }
+}
+
+test "a file that stops within its last number is refused" {
+  with_batch(() => {
+    (cut_file, assigned, last_short) = each(
+      ("a.csv", "series,member,contracts\nXYZ 50C,ACME,7", "40\n"),
+      ("s.csv", "series,member,contracts\r\nXYZ 50C,ACME,62\r\n", "4"),
+    )
+    install("ACME", "nonsense")
+    write_file("a.csv", assigned)
+    write_file(
+      "s.csv",
+      "series,member,account,contracts\nXYZ 50C,ACME,A1,60\nXYZ 50C,ACME,A2,{last_short}",
+    )
+    expect run_command(run_batch) == refused_as_cut(cut_file)
+    expect run_command(run_review)
+      == CommandResult { exit_code: 2, stderr: "allocate: there are no results in out\n" }
+  })
+}
+
 test "damaged results aren't overwritten" {
   with_batch(() => {
     write_file("out/results.json", "oops")
