@@ -61,6 +61,17 @@ claim never uses files except [
   exec.start,
 ]
 
+// No program starts and nothing is written unless both files were read, and neither stops in the
+// middle of a line.
+claim before store.lock(_) { has_whole_input() }
+claim before programs.run_all(_, _) { has_whole_input() }
+
+spec fn has_whole_input() -> Bool {
+  io.read.calls.size == 2 and every io.read(_, _) returned contents {
+    contents.is_empty() or contents[contents.size - 1] == '\n'
+  }
+}
+
 // What's saved has every series that was saved before, and those that were finalized are unchanged.
 claim before Locked.save(folder, saved) {
   last Locked.load(folder) returned loaded and if loaded is some(was) { keeps_outcomes(was, saved) }

@@ -156,6 +156,38 @@ test "a file that stops within its last number is refused" {
   })
 }
 
+// The cut may fall in the header, a number, a character, a quoted cell or a line ending.
+test "wherever a file is cut, it's only used if the cut is between rows" {
+  with_batch(() => {
+    (file, rows) = each(
+      ("a.csv", ["series,member,contracts", "A,M1,10", "€,M3,0"]),
+      ("s.csv", ["series,member,account,contracts,note", "A,M1,zoë,10,\"a\nb\"", "B,M3,dee,25,"]),
+    )
+    ending = each("\n", "\r\n")
+    whole = rows.join(ending) + ending
+    arrived = whole.bytes[..each(0..=whole.size)]
+    write_file(file, arrived)
+
+    run = run_command(run_batch)
+    if any count in 1..=rows.size { arrived == (rows[..count].join(ending) + ending).bytes } {
+      expect run.exit_code < 2
+      return
+    }
+
+    expect run.exit_code == 2 and Exec.calls.is_empty()
+    scenarios.main_host().run_function(() => { expect not io.exists("out") })
+    if arrived.last() is some(byte) and byte != '\n' { expect run == refused_as_cut(file) }
+  })
+}
+
+test "a whole file that isn't UTF-8 is refused as that" {
+  with_batch(() => {
+    write_file("a.csv", concat([assignments, [0xe9], ",M1,1\n"]))
+    stderr = "allocate: \"a.csv\": it isn't UTF-8 text\n"
+    expect run_command(run_batch) == CommandResult { exit_code: 2, stderr }
+  })
+}
+
 test "damaged results aren't overwritten" {
   with_batch(() => {
     write_file("out/results.json", "oops")
