@@ -1,7 +1,7 @@
 # Notes
 
 ## Open questions about the spec
-- **Can the input files carry a row count or a total?** Here they don't, so a file that's cut short, even within its last number, is finalized as it stands.
+None.
 
 ## Rules that must always hold
 1. A series is finalized only when each member's allocations are non-negative, name only that member's accounts and sum exactly to the contracts it was assigned.
@@ -10,6 +10,7 @@
 4. A program that times out, crashes or fails the checks gets a random allocation, with its seed recorded. A program that answers correctly keeps its answer.
 5. Every series in a batch ends up finalized or held back. None is dropped.
 6. A finalized series never changes.
+7. Input that stops in the middle of a line never finalizes anything.
 
 ## Other rules
 - A member's accounts, and its eligible shorts, are its rows for that series in the shorts file. A program that names any other account is rejected, even if it gives that account 0.

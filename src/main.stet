@@ -186,8 +186,21 @@ fn read_batch(assignments_file: Path, shorts_file: Path) -> List<Series> {
 }
 
 fn read_csv<T: Owned>(file: Path, parse: fn(Str) -> T fails batch.Invalid) -> T {
-  text = io.read_text(file) catch e { fail Stop { message: "{e}" } }
+  text = read_whole_lines(file) catch io.Error(e) { fail Stop { message: "{e}" } }
   parse(text) catch e { fail Stop { message: "{file.display()}: {e.message}" } }
+}
+
+// CSV doesn't need a last line ending, but without one a row that was cut short can still be valid.
+fn read_whole_lines(file: Path) -> Text {
+  contents = io.read(file)
+
+  // This comes before decoding, since the cut may be within a character.
+  if contents.last() is some(byte) and byte != '\n' {
+    message = "{file.display()}: its last line has no line ending, so it may be cut short"
+    fail Stop { message }
+  }
+
+  contents.into_text() else fail io.error(file, :not_utf8)
 }
 
 fn load(folder: Path, read_results: fn() -> Results? fails io.Error | store.Damaged) -> Results? {
