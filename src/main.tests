@@ -123,6 +123,73 @@ test "a series that's held back doesn't hold up the others" {
   })
 }
 
+test "a series is held back if a member's shorts aren't what it has open" {
+  with_batch(() => {
+    Exec.only_scripts = true
+    write_file(
+      "a.csv",
+      """
+        series,member,contracts,open
+        XYZ 50C,ACME,30,100
+        XYZ 50C,BIRCH,12,10
+        XYZ 45P,ACME,0,5
+        XYZ 45P,CEDAR,30,50
+        XYZ 40P,ACME,1,2
+
+        """,
+    )
+    write_file(
+      "s.csv",
+      """
+        series,member,account,contracts
+        XYZ 50c,ACME,A1,60
+        XYZ 50C,ACME,A2,40
+        XYZ 50C,BIRCH,B1,10
+        XYZ 45P,ACME,A1,5
+        XYZ 45P,ACME,A3,3
+        XYZ 40P,ACME,A1,2
+
+        """,
+    )
+    run = run_command(run_batch)
+    expect run.exit_code == 1 and run.stdout == "0 series finalized, 3 held back\n"
+    reason = "ACME: it has 100 open but its customers are short 40"
+    expect run.stderr.lines().has("error: series held back series=\"XYZ 50C\" reason=\"{reason}\"")
+
+    stdout = """
+      XYZ 50C: HELD BACK
+        ACME: it has 100 open but its customers are short 40
+        BIRCH: it's assigned 12 but its customers are short 10
+
+      XYZ 45P: HELD BACK
+        ACME: it has 5 open but its customers are short 8
+        CEDAR: it has 50 open but its customers are short 0
+
+      XYZ 40P: HELD BACK
+        ACME: its program can't be started: no such file or folder
+
+      0 series finalized, 3 held back
+
+      """
+    expect run_command(run_review) == CommandResult { exit_code: 1, stdout }
+  })
+}
+
+test "a series with a misspelled short isn't finalized until that's corrected" {
+  with_batch(() => {
+    whole = "series,member,account,contracts\nXYZ 50C,ACME,A1,60\nXYZ 50C,ACME,A2,40\n"
+    install("ACME", "A2 30\n")
+    write_file("a.csv", "series,member,contracts,open\nXYZ 50C,ACME,30,100\n")
+    write_file("s.csv", whole.replace("50C,ACME,A1", "50c,ACME,A1"))
+    expect run_command(run_batch).stdout == "0 series finalized, 1 held back\n"
+
+    install("ACME", "A1 30\n")
+    write_file("s.csv", whole)
+    expect run_command(run_batch) == CommandResult { stdout: "1 series finalized, 0 held back\n" }
+    expect saved().contains(`"allocation":{"A1":30}`)
+  })
+}
+
 test "bad input or options stop the run before any program starts" {
   with_batch(() => {
     expect run_command("{run_batch} {each("--jobs 0", "--timeout 0s")}").exit_code == 2
