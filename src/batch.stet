@@ -4,7 +4,14 @@ import unicode
 import ./positions { Assignment, Contracts, Shorts }
 
 // An option series, with an assignment for each member that has to deliver in it.
-pub data Series { name: Text, assignments: List<Assignment> }
+pub data Series {
+  name: Text,
+  assignments: List<Assignment>,
+
+  // Each member's open short position, if the clearing house gave them. They aren't part of an
+  // assignment, so they have no bearing on a series that's already finalized.
+  stated_open: Map<Text, Contracts> = Map(),
+}
 
 pub spec fn has_distinct_names(all_series: [Series]) -> Bool {
   every i, series in all_series {
@@ -37,12 +44,17 @@ fn is_file_name(name: Str) -> Bool { not name.has('/') and name != "." and name 
 
 data AssignmentRow is csv.Csv { series: SeriesName, member: MemberName, contracts: Contracts }
 
+// The optional column. As an optional field of the row, it would accept a blank cell.
+data OpenCell is csv.Csv { open: Contracts }
+
 data ShortRow is csv.Csv {
   series: SeriesName,
   member: MemberName,
   account: AccountName,
   contracts: Contracts,
 }
+
+const trimmed = csv.RecordOptions { trim_cells: true }
 
 pub data Invalid { message: Text }
 
@@ -51,10 +63,11 @@ pub type OpenShorts = Map<(Text, Text), Shorts>
 
 pub fn read_shorts(text: Str) -> OpenShorts {
   var all = OpenShorts()
-  each_row<ShortRow>(text, (line, row) => {
+  each_row<ShortRow>(text, (reader, row) => {
     edit shorts = all.get_or_insert((row.series, row.member), Shorts())
     if shorts.has(row.account) {
-      fail Invalid { message: "line {line}: {row.account} already has a short in {row.series}" }
+      message = "line {reader.line}: {row.account} already has a short in {row.series}"
+      fail Invalid { message }
     }
 
     shorts[row.account] = row.contracts
@@ -68,9 +81,12 @@ pub fn read_shorts(text: Str) -> OpenShorts {
 pub fn read_assignments(text: Str, edit open_shorts: OpenShorts) -> List<Series> {
   claim if succeeds { has_distinct_names(result) }
 
-  var by_series = Map<Text, List<Assignment>>(), seen = Set<(Text, Text)>()
-  each_row<AssignmentRow>(text, (line, row) => {
+  var by_series = Map<Text, Series>(), seen = Set<(Text, Text)>()
+  each_row<AssignmentRow>(text, (reader, row) => {
+    invariant every name, series in by_series { series.name == name }
+
     AssignmentRow { series, member, contracts } = row
+    line = reader.line
     if not seen.add((series, member)) {
       fail Invalid { message: "line {line}: {member} already has an assignment in {series}" }
     }
@@ -78,13 +94,20 @@ pub fn read_assignments(text: Str, edit open_shorts: OpenShorts) -> List<Series>
     shorts = open_shorts.swap_remove((series, member)) else Shorts()
     assignment = Assignment.of(member, contracts, shorts)
       else fail Invalid { message: "line {line}: {member}'s shorts are too large to add up" }
-    by_series.get_or_insert(series, []).push(assignment)
+    edit entry = by_series.get_or_insert(series, Series { name: series, assignments: [] })
+    entry.assignments.push(assignment)
+    if reader.names.has("open") {
+      entry.stated_open[member] = reader.decode<OpenCell>(trimmed).open
+    }
   })
 
-  by_series.map((name, assignments) => Series { name, assignments })
+  by_series.values()
 }
 
-fn each_row<Row: csv.Csv + Owned>(text: Str, handle: fn(Int, Row) fails Invalid) {
+fn each_row<Row: csv.Csv + Owned>(
+  text: Str,
+  handle: fn(csv.Reader, Row) fails Invalid | csv.RecordError,
+) {
   {
     var reader = csv.named_reader(text, ',')
     reader.rename_columns(name => name.trim())
@@ -94,9 +117,7 @@ fn each_row<Row: csv.Csv + Owned>(text: Str, handle: fn(Int, Row) fails Invalid)
       if not reader.names.has(column) { fail Invalid { message: "there's no column {column}" } }
     }
 
-    while reader.next() {
-      handle(reader.line, reader.decode<Row>(csv.RecordOptions { trim_cells: true }))
-    }
+    while reader.next() { handle(reader, reader.decode<Row>(trimmed)) }
   } catch e {
     fail match e {
       Invalid(invalid) => invalid

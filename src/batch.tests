@@ -31,6 +31,26 @@ test "columns are found by name, and spaces around a cell are dropped" {
   expect shorts == Map.of_pairs([(("XYZ 50C", "M1"), Map.of_pairs([("ann", 5)]))])
 }
 
+fn read_without_shorts(assignments: Str) -> List<Series> {
+  var open_shorts = OpenShorts()
+  read_assignments(assignments, edit open_shorts)
+}
+
+test "each member's open position is kept with its own series, if there's such a column" {
+  batch = read_without_shorts("series, open ,member,contracts\nB,5,M1,1\nA, 0 ,M1,2\nB,7,M2,3\n")
+  expect batch.map(series => series.stated_open.map((member, open) => "{member}={open}").join(","))
+    == ["M1=5,M2=7", "M1=0"]
+  expect read_batch("A,M1,1\n", "")[0].stated_open.is_empty()
+}
+
+test "a bad open cell is refused like a bad contracts cell" {
+  cell = each("", " ", "\"\"", "-1", "1.5", "many", "9223372036854775808")
+  like_contracts = problem_with("A,M1,1\nB,M1,{cell}\n").replace("contracts", "open")
+  expect read_without_shorts(
+    "series,open,member,contracts\nA,1,M1,1\nB,{cell},M1,0\n"
+  ) fails Invalid { message: like_contracts }
+}
+
 test "an empty file isn't an empty batch" {
   expect read_shorts("") fails Invalid { message: "there's no column series" }
   expect read_batch("", "").is_empty()

@@ -200,6 +200,15 @@ test "bad input or options stop the run before any program starts" {
   })
 }
 
+test "a blank open cell stops the run before any program starts" {
+  with_batch(() => {
+    write_file("a.csv", "series,open,member,contracts\nXYZ 50C,100,ACME,70\nXYZ 45P,,ACME,0\n")
+    stderr = "allocate: a.csv: open: is empty, but must be a whole number, on line 3\n"
+    expect run_command(run_batch) == CommandResult { exit_code: 2, stderr }
+    expect Exec.calls.is_empty() and read_file("out/results.json") is none
+  })
+}
+
 fn refused_as_cut(file: Str) -> CommandResult {
   stderr = "allocate: {file}: its last line has no line ending, so it may be cut short\n"
   CommandResult { exit_code: 2, stderr }
