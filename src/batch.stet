@@ -13,6 +13,15 @@ pub data Series {
   stated_open: Map<Text, Contracts> = Map(),
 }
 
+// Whether each member's shorts add up to exactly its open position, where that's given.
+pub spec fn is_reconciled(series: Series) -> Bool {
+  every assignment in series.assignments {
+    if series.stated_open.get(assignment.member) is some(open) {
+      assignment.shorts.values().sum() == open
+    }
+  }
+}
+
 pub spec fn has_distinct_names(all_series: [Series]) -> Bool {
   every i, series in all_series {
     every earlier in all_series[..i] { earlier.name != series.name }

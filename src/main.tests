@@ -190,6 +190,71 @@ test "a series with a misspelled short isn't finalized until that's corrected" {
   })
 }
 
+type Few = Int where 0 <= it <= 5
+
+// What becomes of a short's row on its way to the runner.
+type Damage = intact | lost | series_misspelled | member_misspelled | resized(Few)
+
+data Holding { shorts: List<(Few, Damage)>, assigned: Few }
+
+type Program = answers | crashes | is_missing
+
+test "a series is finalized only if all that its members have open arrived" (
+  holdings: [Holding; 3],
+  program: Program,
+) {
+  with_batch(() => {
+    Exec.only_scripts = true
+    if program != :is_missing {
+      Exec.register("/bin/P", Script { code: if program == :crashes { 1 } else { 0 } })
+    }
+
+    var assignment_rows = "series,member,contracts,open\n"
+    var short_rows = "series,member,account,contracts\n"
+    var reasons = Map<Text, List<Text>>()
+    for i, (series, member) in [("A", "M1"), ("A", "P"), ("B", "M1")] {
+      var open = 0, arrived = 0
+      for n, (contracts, damage) in holdings[i].shorts {
+        open += contracts
+        (names, number, counted) = match damage {
+          :intact => ("{series},{member}", contracts, contracts)
+          :lost => continue
+          :series_misspelled => ("{series.lower_ascii()},{member}", contracts, 0)
+          :member_misspelled => ("{series},{member.lower_ascii()}", contracts, 0)
+          :resized(other) => ("{series},{member}", other, other)
+        }
+
+        short_rows.add("{names},account{n},{number}\n")
+        arrived += counted
+      }
+
+      assigned = holdings[i].assigned
+      assignment_rows.add("{series},{member},{assigned},{open}\n")
+      edit listed = reasons.get_or_insert(series, [])
+      if arrived != open {
+        listed.push("{member}: it has {open} open but its customers are short {arrived}")
+      } else if assigned > open {
+        listed.push("{member}: it's assigned {assigned} but its customers are short {open}")
+      } else if member == "P" and program == :is_missing {
+        listed.push("P: its program can't be started: no such file or folder")
+      }
+    }
+
+    write_file("a.csv", assignment_rows)
+    write_file("s.csv", short_rows)
+    run = run_command(run_batch)
+    expect run.exit_code == if reasons.all((_, listed) => listed.is_empty()) { 0 } else { 1 }
+    report = run_command(run_review).stdout
+    for series, listed in reasons {
+      if listed.is_empty() {
+        expect report.lines().has("{series}: finalized")
+      } else {
+        expect report.contains("{series}: HELD BACK\n  {listed.join("\n  ")}\n\n")
+      }
+    }
+  })
+}
+
 test "bad input or options stop the run before any program starts" {
   with_batch(() => {
     expect run_command("{run_batch} {each("--jobs 0", "--timeout 0s")}").exit_code == 2

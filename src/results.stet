@@ -102,6 +102,7 @@ pub spec fn covers(shares: [Share], assignments: [Assignment]) -> Bool {
 pub fn Results.commit(edit self, take finalization: Finalization, take finalized: Finalized) {
   require not @is_finalized(finalization.series.name)
   proved require covers(finalized.shares, finalization.series.assignments)
+  proved require batch.is_reconciled(finalization.series)
 
   Finalization { series } = take finalization
   @series[series.name] = :finalized(finalized)
