@@ -11,9 +11,11 @@ None.
 5. Every series in a batch ends up finalized or held back. None is dropped.
 6. A finalized series never changes.
 7. Input that stops in the middle of a line never finalizes anything.
+8. Where `open` is given, a run finalizes a series only if every member's shorts add up to exactly that number.
 
 ## Other rules
 - A member's accounts, and its eligible shorts, are its rows for that series in the shorts file. A program that names any other account is rejected, even if it gives that account 0.
+- If a member's shorts don't add up to its `open`, that's the only reason given for that member in that series, whatever it's assigned and however its program ended.
 - An assignment above the member's shorts holds the whole series back. So does a program that can't be started, since the fault may be the clearing house's.
 - Exit codes 126 and 127 are crashes, even if a script's interpreter is missing, since a member mustn't be able to hold a series back at will.
 - A short that matches no assignment is ignored, since most series have no exercises.

@@ -18,7 +18,7 @@ type Command =
   | review(ReviewOptions)  // list the allocations, and check the random ones against their seeds
 
 data RunOptions {
-  assignments: cli.File,   // CSV with the columns series, member and contracts
+  assignments: cli.File,   // CSV with the columns series, member, contracts and, ideally, open
   shorts: cli.File,        // CSV with the columns series, member, account and contracts
   programs: cli.File,      // has each member's program, under the member's name
   results: cli.File,       // where to keep this batch's results
@@ -142,8 +142,23 @@ fn finalize_batch(options: RunOptions) -> u8 {
     fail Stop { message }
   }
 
+  spec skipped = results
+  prove every series in all_series {
+    if results.series.get(series.name) is some(outcome) and outcome is :finalized(_) {
+      is_finalized_as(outcome, series)
+    }
+  }
+
   pending = all_series.filter(series => not results.is_finalized(series.name))
+  prove batch.has_distinct_names(pending)
   settling.settle_all(edit results, pending, run_programs(pending, options))
+  prove keeps_outcomes(skipped, results)
+  prove every series in all_series {
+    if skipped.is_finalized(series.name) {
+      results.series.get(series.name) is some(outcome) and is_finalized_as(outcome, series)
+    }
+  }
+
   tasks.uncanceled(forever, () => {
     save(folder, results)
     print_summary(results)

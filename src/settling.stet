@@ -63,25 +63,31 @@ pub spec fn are_settled(results: Results, all_series: [Series], endings: [Ending
     0 <= start
       and end <= endings.size
       and results.series.get(series.name) is some(outcome)
-      and is_due_outcome(outcome, series.assignments, endings[start..end])
+      and is_due_outcome(outcome, series, endings[start..end])
   }
 }
 
 // Whether a series has the outcome that it should, given how each member's program ended.
 // A program's timeout, crash or bad output never holds a series back.
-spec fn is_due_outcome(outcome: Outcome, assignments: [Assignment], endings: [Ending]) -> Bool {
+spec fn is_due_outcome(outcome: Outcome, series: Series, endings: [Ending]) -> Bool {
   opaque
+  assignments = series.assignments
   endings.size == assignments.size and match outcome {
     :finalized(finalized) => covers(finalized.shares, assignments)
       and every i, share in finalized.shares {
-        can_allocate(assignments[i], endings[i]) and is_due_share(share, endings[i])
+        can_allocate(series, assignments[i], endings[i]) and is_due_share(share, endings[i])
       }
-    :held_back(_) => any i in 0..assignments.size { not can_allocate(assignments[i], endings[i]) }
+    :held_back(_) => any i in 0..assignments.size {
+      not can_allocate(series, assignments[i], endings[i])
+    }
   }
 }
 
-spec fn can_allocate(assignment: Assignment, ending: Ending) -> Bool {
-  assignment.contracts <= assignment.shorts.values().sum() and ending is not :incomplete(_)
+spec fn can_allocate(series: Series, assignment: Assignment, ending: Ending) -> Bool {
+  short = assignment.shorts.values().sum()
+  assignment.contracts <= short
+    and ending is not :incomplete(_)
+    and if series.stated_open.get(assignment.member) is some(open) { short == open }
 }
 
 // A right answer is kept, and anything else is replaced by a draw.
@@ -98,7 +104,7 @@ fn settle(edit results: Results, series: Series, endings: [Ending]) {
   require endings.size == series.assignments.size, not results.is_finalized(series.name)
 
   claim results.series.get(series.name) is some(outcome)
-    and is_due_outcome(outcome, series.assignments, endings)
+    and is_due_outcome(outcome, series, endings)
   claim every other: Text {
     other == series.name or identical(results.series.get(other), (old results).series.get(other))
   }
@@ -111,10 +117,11 @@ fn settle(edit results: Results, series: Series, endings: [Ending]) {
       every done, share in shares { is_due_share(share, endings[done]) }
     }
 
-    invariant obstacles.is_empty()
-      == every done in 0..i { can_allocate(series.assignments[done], endings[done]) }
+    invariant obstacles.is_empty() == every done in 0..i {
+      can_allocate(series, series.assignments[done], endings[done])
+    }
 
-    match decide(series.name, assignment, endings[i]) {
+    match decide(series, assignment, endings[i]) {
       :allocated(share) => shares.push(share)
       :blocked(reason) => obstacles.push("{assignment.member}: {reason}")
     }
@@ -134,15 +141,19 @@ fn settle(edit results: Results, series: Series, endings: [Ending]) {
 
 type Decision = allocated(Share) | blocked(reason: Text)
 
-fn decide(series: Str, assignment: Assignment, ending: Ending) -> Decision {
-  claim (result is :allocated(_)) == can_allocate(assignment, ending)
+fn decide(series: Series, assignment: Assignment, ending: Ending) -> Decision {
+  claim (result is :allocated(_)) == can_allocate(series, assignment, ending)
   claim if result is :allocated(share) {
     share.assignment == assignment and is_due_share(share, ending)
   }
 
+  short = assignment.open_contracts()
+  if series.stated_open.get(assignment.member) is some(open) and short != open {
+    return :blocked("it has {open} open but its customers are short {short}")
+  }
+
   if not assignment.is_covered() {
-    open = assignment.open_contracts()
-    return :blocked("it's assigned {assignment.contracts} but its customers are short {open}")
+    return :blocked("it's assigned {assignment.contracts} but its customers are short {short}")
   }
 
   match ending {
@@ -150,7 +161,7 @@ fn decide(series: Str, assignment: Assignment, ending: Ending) -> Decision {
     :failed(cause) => :allocated(fall_back(assignment, cause))
     :answered(output) => :allocated(Share.from_output(assignment, output) catch rejection {
       logging.warn("output rejected", [
-        ("series", "{series}"),
+        ("series", "{series.name}"),
         ("member", "{assignment.member}"),
         ("cause", "{rejection.text()}"),
       ])

@@ -65,6 +65,22 @@ test "a series is held back if a member has too few shorts, whatever its program
   expect Log.lines == ["error: series held back series=\"A\" reason=\"{reason}\""]
 }
 
+test "shorts that aren't what's open are a member's only reason, however its program ended" {
+  var results = Results.new()
+  open = each(0, 9, 11)
+  series = Series {
+    name: "A",
+    assignments: [assignment_of(each(0, 7, 11))],
+    stated_open: Map.of_pairs([("M1", open)]),
+  }
+
+  ending = each(right_answer, :answered("nonsense".bytes), :failed("timed out"), :incomplete("why"))
+  settle(edit results, series, [ending])
+  reason = "M1: it has {open} open but its customers are short 10"
+  expect results.series["A"] == :held_back(HeldBack { reasons: [reason] })
+  expect Log.lines == ["error: series held back series=\"A\" reason=\"{reason}\""]
+}
+
 test "a series is held back if a program didn't get its turn" {
   expect outcome_of(:incomplete("why")) == :held_back(HeldBack { reasons: ["M2: why"] })
 }
