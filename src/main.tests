@@ -374,6 +374,49 @@ test "a second run retries what was held back, and doesn't draw a finalized seri
   })
 }
 
+const assignments_with_open = "series,member,contracts,open\nA,M1,7,10\nA,M2,3,3\nB,M3,2,5\n"
+
+test "a series is retried once its open is corrected, and its program's input is the same" {
+  with_batch(() => {
+    write_file("a.csv", assignments_with_open.replace("2,5", "2,6"))
+    expect run_command(run_batch).stdout == "1 series finalized, 1 held back\n"
+
+    write_file("a.csv", each(assignments_with_open, assignments))
+    expect run_command(run_batch) == CommandResult { stdout: "2 series finalized, 0 held back\n" }
+    expect Exec.calls[3..] == [["/bin/M3"]]
+    for call in [2, 3] {
+      expect Exec.stdin_of(call) == "series B\nmember M3\nassigned 2\nshort dee 5\n"
+    }
+  })
+}
+
+test "a finalized series is skipped whatever open now says, or if it's added or removed" {
+  with_batch(() => {
+    write_file("a.csv", each(assignments, assignments_with_open))
+    expect run_command(run_batch).exit_code == 0
+    before = saved()
+
+    wrong = assignments_with_open.replace("7,10", "7,11")
+    write_file("a.csv", each(assignments, assignments_with_open, wrong))
+    expect run_command(run_batch) == CommandResult { stdout: "2 series finalized, 0 held back\n" }
+    expect saved() == before and Exec.calls.size == 3
+  })
+}
+
+test "a series that was finalized before there was an open column is skipped too" {
+  with_batch(() => {
+    older = `{"series":{"XYZ 50C":{"status":"finalized","at":"2027-01-07T11:58:51.762149Z",`
+      + `"shares":[{"assignment":{"member":"ACME","contracts":70,"shorts":{"A1":60,"A2":40}},`
+      + `"allocation":{"A1":60,"A2":10}}]}}}`
+      + "\n"
+    write_file("out/results.json", older)
+    write_file("a.csv", "series,member,contracts,open\nXYZ 50C,ACME,70,101\n")
+    write_file("s.csv", "series,member,account,contracts\nXYZ 50C,ACME,A1,60\nXYZ 50C,ACME,A2,40\n")
+    expect run_command(run_batch) == CommandResult { stdout: "1 series finalized, 0 held back\n" }
+    expect saved() == older and Exec.calls.is_empty()
+  })
+}
+
 test "a retry runs every program of the series again, and keeps only the new answers" {
   with_batch(() => {
     write_file("s.csv", shorts.replace("cy,3", "cy,2"))

@@ -26,8 +26,9 @@ for number in range(500):
         assigned[key] = rng.randint(0, sum(shorts[key].values()))
 
 with open("assignments.csv", "w") as file:
-    file.write("series,member,contracts\n")
-    file.writelines(f"{series},{member},{n}\n" for (series, member), n in assigned.items())
+    file.write("series,member,contracts,open\n")
+    for (series, member), n in assigned.items():
+        file.write(f"{series},{member},{n},{sum(shorts[series, member].values())}\n")
 with open("shorts.csv", "w") as file:
     file.write("series,member,account,contracts\n")
     for (series, member), accounts in shorts.items():
