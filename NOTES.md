@@ -1,7 +1,7 @@
 # Notes
 
 ## Open questions about the spec
-None.
+- **Should a heading such as `Open` be refused?** Here headings are matched by case, so it's an extra column, and the batch runs without the check and with no warning. Refusing it would change what a file without `open` does today.
 
 ## Rules that must always hold
 1. A series is finalized only when each member's allocations are non-negative, name only that member's accounts and sum exactly to the contracts it was assigned.
@@ -16,6 +16,7 @@ None.
 ## Other rules
 - A member's accounts, and its eligible shorts, are its rows for that series in the shorts file. A program that names any other account is rejected, even if it gives that account 0.
 - If a member's shorts don't add up to its `open`, that's the only reason given for that member in that series, whatever it's assigned and however its program ended.
+- A bad `open` cell stops the run even if its series is already finalized.
 - An assignment above the member's shorts holds the whole series back. So does a program that can't be started, since the fault may be the clearing house's.
 - Exit codes 126 and 127 are crashes, even if a script's interpreter is missing, since a member mustn't be able to hold a series back at will.
 - A short that matches no assignment is ignored, since most series have no exercises.

@@ -142,7 +142,8 @@ fn finalize_batch(options: RunOptions) -> u8 {
     fail Stop { message }
   }
 
-  spec skipped = results
+  // A series that's skipped was finalized from this input, and settling the rest leaves it so.
+  spec before = results
   prove every series in all_series {
     if results.series.get(series.name) is some(outcome) and outcome is :finalized(_) {
       is_finalized_as(outcome, series)
@@ -152,9 +153,9 @@ fn finalize_batch(options: RunOptions) -> u8 {
   pending = all_series.filter(series => not results.is_finalized(series.name))
   prove batch.has_distinct_names(pending)
   settling.settle_all(edit results, pending, run_programs(pending, options))
-  prove keeps_outcomes(skipped, results)
+  prove keeps_outcomes(before, results)
   prove every series in all_series {
-    if skipped.is_finalized(series.name) {
+    if before.is_finalized(series.name) {
       results.series.get(series.name) is some(outcome) and is_finalized_as(outcome, series)
     }
   }
