@@ -1,7 +1,7 @@
 # Notes
 
 ## Open questions about the spec
-- **Should a heading such as `Open` be refused?** Here headings are matched by case, so it's an extra column, and the batch runs without the check and with no warning. Refusing it would change what a file without `open` does today.
+- **What should become of a draw that doesn't match its seed?** It can't be signed off or released, and a finalized series never changes, so it waits for good unless results.json is restored from a copy.
 
 ## Rules that must always hold
 1. A series is finalized only when each member's allocations are non-negative, name only that member's accounts and sum exactly to the contracts it was assigned.
@@ -9,14 +9,17 @@
 3. A random allocation always sums to the assignment, and the same seed gives the same result, in every later release too.
 4. A program that times out, crashes or fails the checks gets a random allocation, with its seed recorded. A program that answers correctly keeps its answer.
 5. Every series in a batch ends up finalized or held back. None is dropped.
-6. A finalized series never changes.
+6. A finalized series never changes, except that its allocations are signed off and released. Neither of those is ever undone or replaced.
 7. Input that stops in the middle of a line never finalizes anything.
 8. Where `open` is given, a run finalizes a series only if every member's shorts add up to exactly that number.
+9. No allocation is in two releases, none that's ready is left out, and a release's notices never change.
+10. No draw is released without sign-off, and one that doesn't match its seed is never signed off or released.
+11. A member's notice has only its own accounts, and in each series adds up to exactly what it was assigned.
 
 ## Other rules
 - A member's accounts, and its eligible shorts, are its rows for that series in the shorts file. A program that names any other account is rejected, even if it gives that account 0.
 - If a member's shorts don't add up to its `open`, that's the only reason given for that member in that series, whatever it's assigned and however its program ended.
-- A bad `open` cell stops the run even if its series is already finalized.
+- A bad `open` cell stops the run even if its series is already finalized. So does a heading such as `Open` in the assignments file, even beside `open` or with no rows below it.
 - An assignment above the member's shorts holds the whole series back. So does a program that can't be started, since the fault may be the clearing house's.
 - Exit codes 126 and 127 are crashes, even if a script's interpreter is missing, since a member mustn't be able to hold a series back at will.
 - A short that matches no assignment is ignored, since most series have no exercises.
@@ -34,7 +37,13 @@
 - An account's or a member's name is one word, and a member's has no slash. No name has an invisible character, such as a byte-order mark, or any space but the ordinary one. Spaces around a cell are dropped, and case matters. An account belongs to its member, so two members may use the same name.
 - A repeated assignment or short stops the run before any program starts.
 - A run is refused if the results folder has a finalized series that the input lacks, or gives other assignments or shorts.
-- Saved results are refused as damaged if an allocation breaks rule 1 or 2, or if a finalized series has no members or has one twice.
+- Saved results are refused as damaged if an allocation breaks rule 1 or 2, if a finalized series has no members or has one twice, if a program's allocation is signed off, if a draw is released without sign-off, or if the releases' numbers have a gap.
 - A series that was held back stays listed as held back if it's later left out of the input.
 - A run saves in the folder that it locked, even if that's been moved or its link now leads elsewhere, and saves nothing if it's been removed. The folder may be a link, but results.json may not.
 - Results are saved once, at the end of a run. A run that's killed outright saves nothing, so a seed in its log may never have been used.
+- Spaces around the name in `sign --by` are dropped, as they are around a series' name.
+- If none of a member's unsigned draws matches its seed, `sign` prints `0 signed off` and exits with 1.
+- `release` logs every unreleased draw that doesn't match its seed, and counts it as waiting, whether or not it's signed off.
+- `sign` and `release` don't write the results if they have nothing to add.
+- `notice` refuses the results as damaged if a draw that it would print no longer matches its seed, since that isn't what was released.
+- A notice is just the header if its allocations are all of 0 contracts.
