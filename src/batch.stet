@@ -72,7 +72,7 @@ pub type OpenShorts = Map<(Text, Text), Shorts>
 
 pub fn read_shorts(text: Str) -> OpenShorts {
   var all = OpenShorts()
-  each_row<ShortRow>(text, (reader, row) => {
+  each_row<ShortRow>(text, [], (reader, row) => {
     edit shorts = all.get_or_insert((row.series, row.member), Shorts())
     if shorts.has(row.account) {
       message = "line {reader.line}: {row.account} already has a short in {row.series}"
@@ -91,7 +91,7 @@ pub fn read_assignments(text: Str, edit open_shorts: OpenShorts) -> List<Series>
   claim if succeeds { has_distinct_names(result) }
 
   var by_series = Map<Text, Series>(), seen = Set<(Text, Text)>()
-  each_row<AssignmentRow>(text, (reader, row) => {
+  each_row<AssignmentRow>(text, ["open"], (reader, row) => {
     invariant every name, series in by_series { series.name == name }
 
     AssignmentRow { series, member, contracts } = row
@@ -115,6 +115,7 @@ pub fn read_assignments(text: Str, edit open_shorts: OpenShorts) -> List<Series>
 
 fn each_row<Row: csv.Csv + Owned>(
   text: Str,
+  optional_columns: [Str],
   handle: fn(csv.Reader, Row) fails Invalid | csv.RecordError,
 ) {
   {
@@ -124,6 +125,15 @@ fn each_row<Row: csv.Csv + Owned>(
     // Decoding a row would notice this too, but a file that's empty by mistake has no rows.
     for column in csv.column_names<Row>() {
       if not reader.names.has(column) { fail Invalid { message: "there's no column {column}" } }
+    }
+
+    // Such a heading would pass for an extra column, and its check would be skipped unnoticed.
+    for column in optional_columns {
+      for heading in reader.names {
+        if heading != column and heading.equals_no_case_ascii(column) {
+          fail Invalid { message: "the heading {heading} has to be written as {column}" }
+        }
+      }
     }
 
     while reader.next() { handle(reader, reader.decode<Row>(trimmed)) }

@@ -51,6 +51,22 @@ test "a bad open cell is refused like a bad contracts cell" {
   ) fails Invalid { message: like_contracts }
 }
 
+test "a heading that differs from open only in case is refused, whatever else the file has" {
+  heading = each("Open", "OPEN", "opeN")
+  text = each(
+    "series,member,contracts,{heading}\nA,M1,1,1\n",
+    "series,member,contracts, {heading} \n",
+    "\u{feff}{heading},open,series,member,contracts\n1,1,A,M1,1\n",
+  )
+  message = "the heading {heading} has to be written as open"
+  expect read_without_shorts(text) fails Invalid { message }
+}
+
+test "other extra columns are ignored, and so is Open in the shorts file" {
+  expect read_without_shorts("series,member,contracts,Opened\nA,M1,1,x\n").size == 1
+  expect read_shorts("series,member,account,contracts,Open\nA,M1,ann,1,x\n").size == 1
+}
+
 test "an empty file isn't an empty batch" {
   expect read_shorts("") fails Invalid { message: "there's no column series" }
   expect read_batch("", "").is_empty()

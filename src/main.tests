@@ -274,6 +274,15 @@ test "a blank open cell stops the run before any program starts" {
   })
 }
 
+test "a heading such as Open stops the run before any program starts" {
+  with_batch(() => {
+    write_file("a.csv", assignments_with_open.replace("open", "Open"))
+    stderr = "allocate: a.csv: the heading Open has to be written as open\n"
+    expect run_command(run_batch) == CommandResult { exit_code: 2, stderr }
+    expect Exec.calls.is_empty() and read_file("out/results.json") is none
+  })
+}
+
 fn refused_as_cut(file: Str) -> CommandResult {
   stderr = "allocate: {file}: its last line has no line ending, so it may be cut short\n"
   CommandResult { exit_code: 2, stderr }
