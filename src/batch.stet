@@ -30,7 +30,7 @@ pub spec fn has_distinct_names(all_series: [Series]) -> Bool {
 
 // Names go into the lines of a program's input, where a space or a line break would change what's
 // meant. A member's name is also the file name of its program.
-type SeriesName = Text
+pub type SeriesName = Text
   where is_visible(it),
     "can't be blank, or have invisible or control characters, such as a byte-order mark"
 

@@ -6,16 +6,19 @@ import sockets
 import system
 import tasks
 import ./batch { Series }
+import ./handover
 import ./programs { Ending, Job }
-import ./results { Results, is_finalized_as, keeps_outcomes }
+import ./results { Results, is_finalized_as, keeps_allocations, keeps_outcomes }
 import ./review
 import ./settling
+import ./shares { SignOff }
 import ./store { Locked }
 
 // Divides assigned option contracts among each clearing member's customers.
 type Command =
   | run(RunOptions)        // run the members' programs, and finalize each series
   | review(ReviewOptions)  // list the allocations, and check the random ones against their seeds
+  | sign(SignOptions)      // sign off a member's random allocations
 
 data RunOptions {
   assignments: cli.File,   // CSV with the columns series, member, contracts and, ideally, open
@@ -28,6 +31,12 @@ data RunOptions {
 
 data ReviewOptions {
   results: cli.File,  // where a run kept its results
+}
+
+data SignOptions {
+  results: cli.File,     // where a run kept its results
+  member: Text,          // whose draws to sign off
+  by: batch.SeriesName,  // who checked them
 }
 
 type Timeout = Duration where it > 0s, "must be more than 0s"
@@ -43,6 +52,10 @@ RunOptions is cli.Cli {
 
 ReviewOptions is cli.Cli { results as "--results FOLDER" }
 
+SignOptions is cli.Cli {
+  results as "--results FOLDER", member as "--member NAME", by as "--by NAME"
+}
+
 const needs_attention: u8 = 1
 const not_started: u8 = 2
 const output_lost: u8 = 3
@@ -50,11 +63,12 @@ const output_lost: u8 = 3
 // A reason to stop, with a message for the operator.
 data Stop { exit_code: u8 = not_started, message: Text }
 
-// Only a run that has locked the folder writes there, and only by saving its results. That says
+// Only a command that has locked the folder writes there, and only by saving its results. That says
 // nothing about what the members' programs do.
 claim never uses files except [
   files.read,
   store.lock,
+  store.lock_existing,
   store.peek,
   Locked.load,
   Locked.save,
@@ -72,14 +86,20 @@ spec fn has_whole_input() -> Bool {
   }
 }
 
-// What's saved has every series that was saved before, and those that were finalized are unchanged.
+// What's saved has every series, allocation and sign-off that was saved before.
 claim before Locked.save(folder, saved) {
+  last Locked.load(folder) returned loaded
+    and if loaded is some(was) { keeps_allocations(was, saved) }
+}
+
+// A run doesn't change a finalized series at all.
+claim before Locked.save(folder, saved) inside finalize_batch {
   last Locked.load(folder) returned loaded and if loaded is some(was) { keeps_outcomes(was, saved) }
 }
 
 // Each series in the batch was either finalized before, from the same input, or is settled from the
 // endings of its own jobs.
-claim before Locked.save(_, saved) {
+claim before Locked.save(_, saved) inside finalize_batch {
   last read_batch returned all_series
     and last Locked.load returned loaded
     and last programs.run_all(jobs, _) returned endings
@@ -112,6 +132,7 @@ fn main() -> u8 {
   match command {
     :run(options) => run(options)
     :review(options) => print_review(options.results.path())
+    :sign(options) => sign(options)
   } catch stop {
     io.report(stop.exit_code, "allocate: {system.unquoted_line(stop.message)}")
   }
@@ -130,12 +151,7 @@ fn run(options: RunOptions) -> u8 {
 fn finalize_batch(options: RunOptions) -> u8 {
   all_series = read_batch(options.assignments.path(), options.shorts.path())
   path = options.results.path()
-  folder = store.lock(path) catch e {
-    fail Stop {
-      message: if e.reason is :busy { "another run is using {path.display()}" } else { "{e}" },
-    }
-  }
-
+  folder = store.lock(path) catch e { fail not_locked(path, e) }
   var results = load(path, () => folder.load()) else Results.new()
   if results.find_conflict(all_series) is some(name) {
     message = "{path.display()} is another batch's: it has {name} finalized from other input"
@@ -162,22 +178,37 @@ fn finalize_batch(options: RunOptions) -> u8 {
 
   tasks.uncanceled(forever, () => {
     save(folder, results)
-    print_summary(results)
+    print_summary("{review.summary(results)}\n")
   })
 
   if results.held_count() == 0 { 0 } else { needs_attention }
 }
 
-fn print_summary(results: Results) {
-  io.write_stdout("{review.summary(results)}\n") catch e {
+fn sign(options: SignOptions) -> u8 {
+  (path, member) = (options.results.path(), options.member)
+  folder = lock_existing(path)
+  var results = load(path, () => folder.load()) else fail no_results(path)
+  signed = results.sign(member, SignOff { by: options.by.trim(), at: Clock.now() })
+  refused = handover.log_wrong_draws(results, share => {
+    share.assignment.member == member and share.is_unsigned_draw()
+  })
+
+  if signed == 0 and refused == 0 { fail Stop { message: "{member} has no unsigned draw" } }
+
+  if signed > 0 { save(folder, results) }
+  print_summary("{member}: {signed} signed off\n")
+  if refused == 0 { 0 } else { needs_attention }
+}
+
+fn print_summary(summary: Str) {
+  io.write_stdout(summary) catch e {
     message = "the results were saved, but the summary was lost: {e}"
     fail Stop { exit_code: output_lost, message }
   }
 }
 
 fn print_review(folder: Path) -> u8 {
-  results = load(folder, () => store.peek(folder))
-    else fail Stop { message: "there are no results in {folder.display()}" }
+  results = load(folder, () => store.peek(folder)) else fail no_results(folder)
   report = review.report(results)
   io.write_stdout(report.text) catch e {
     fail Stop { exit_code: output_lost, message: "the report is incomplete: {e}" }
@@ -217,6 +248,20 @@ fn read_whole_lines(file: Path) -> Text {
   }
 
   contents.into_text() else fail io.error(file, :not_utf8)
+}
+
+fn lock_existing(path: Path) -> Locked {
+  folder = store.lock_existing(path) catch e { fail not_locked(path, e) }
+  folder else fail no_results(path)
+}
+
+fn not_locked(folder: Path, cause: io.Error) -> Stop {
+  is_busy = cause.reason is :busy
+  Stop { message: if is_busy { "another run is using {folder.display()}" } else { "{cause}" } }
+}
+
+fn no_results(folder: Path) -> Stop {
+  Stop { message: "there are no results in {folder.display()}" }
 }
 
 fn load(folder: Path, read_results: fn() -> Results? fails io.Error | store.Damaged) -> Results? {

@@ -2,7 +2,7 @@
 import json { Json }
 import ./batch { Series }
 import ./positions { Assignment }
-import ./shares { Share }
+import ./shares { Share, SignOff, keeps_share }
 
 pub type Outcome = finalized(Finalized) | held_back(HeldBack)
 pub data HeldBack { reasons: List<Text> }
@@ -28,8 +28,9 @@ fn has_one_per_member(shares: [Share]) -> Bool {
 Outcome is Json { tag = :member("status") }
 
 pub type Results { pub readonly series: Map<Text, Outcome> = Map() }
-  // No series is dropped, and one that's finalized never changes.
-  claim every method { keeps_outcomes(old self, self) }
+  // No series is dropped, and one that's finalized never changes, except as it's signed off.
+  claim every method except [sign] { keeps_outcomes(old self, self) }
+  claim every method { keeps_allocations(old self, self) }
 
 pub Results is Json { is_saved = true }
 
@@ -39,11 +40,33 @@ pub spec fn keeps_outcomes(was: Results, now: Results) -> Bool {
   }
 }
 
+// Like `keeps_outcomes`, but a finalized series' shares may change as `keeps_share` allows.
+pub spec fn keeps_allocations(was: Results, now: Results) -> Bool {
+  every name, outcome in was.series {
+    now.series.has(name)
+      and if outcome is :finalized(before) {
+        now.series[name] is :finalized(after)
+          and after.at == before.at
+          and after.shares.size == before.shares.size
+          and every i, share in before.shares { keeps_share(share, after.shares[i]) }
+      }
+  }
+}
+
 pub fn Results.new() -> Results { Results {} }
 
 pub fn Results.is_finalized(self, name: Str) -> Bool { @series.get(name) is some(:finalized(_)) }
 
 pub fn Results.held_count(self) -> Int { @series.count((_, outcome) => outcome is :held_back(_)) }
+
+// Visits each share of each finalized series, with the series' name.
+pub fn Results.each_share<E>(self, visit: fn(Str, Share) fails E) {
+  for name, outcome in @series {
+    if outcome is :finalized(finalized) {
+      for share in finalized.shares { visit(name, share) }
+    }
+  }
+}
 
 // Returns a finalized series that this batch lacks, or has with other assignments or shorts.
 pub fn Results.find_conflict(self, all_series: [Series]) -> Text? {
@@ -113,4 +136,18 @@ pub fn Results.hold_back(edit self, take finalization: Finalization, take reason
 
   Finalization { series } = take finalization
   @series[series.name] = :held_back(HeldBack { reasons })
+}
+
+// Signs off each of the member's unsigned draws that matches its seed, and returns how many.
+pub fn Results.sign(edit self, member: Str, sign_off: SignOff) -> Int {
+  var signed = 0
+  for _, edit outcome in @series {
+    if edit outcome is :finalized(finalized) {
+      for edit share in finalized.shares {
+        if share.assignment.member == member and share.sign(sign_off) { signed += 1 }
+      }
+    }
+  }
+
+  signed
 }

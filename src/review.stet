@@ -44,13 +44,14 @@ fn Report.add_share(edit self, share: Share) {
     none => @add_line("{heading}, allocated by its program")
     some(fallback) => {
       @add_line("{heading}, allocated at RANDOM with seed {fallback.seed} ({fallback.cause})")
-      if not share.assignment.is_covered() { panic("a share's allocation fits within its shorts") }
-      if Share.at_random(share.assignment, fallback) != share {
+      if share.is_wrong_draw() {
         @add_line("    WRONG: that seed gives a different allocation")
         @wrong_draws += 1
       }
     }
   }
+
+  if share.sign_off is some(sign_off) { @add_line("    signed off by {sign_off.by}") }
 
   var rows: List<List<Text>> = [["account", "short", "allocated"]]
   for account, open in share.assignment.shorts {

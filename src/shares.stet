@@ -8,13 +8,18 @@ import ./protocol
 // Why a member's contracts were allocated randomly, and the seed that was used.
 pub data Fallback { cause: Text, seed: Seed }
 
+// Who checked a draw, and when.
+pub data SignOff { by: Text, at: Moment }
+
 pub type Share {
   pub readonly assignment: Assignment,
   pub readonly allocation: Allocation,
   pub readonly fallback: Fallback?,  // none if the member's program made the allocation
+  pub readonly sign_off: SignOff? = none,
 }
-  // This is also tested as a Share is read, so a file that was edited can't get round it.
+  // These are also tested as a Share is read, so a file that was edited can't get round them.
   claim checks.is_sound(@allocation, @assignment)
+  claim if @sign_off is not none { @fallback is not none }
 
 pub Share is Json
 
@@ -48,4 +53,28 @@ pub fn Share.at_random(assignment: Assignment, take fallback: Fallback) -> Share
 
   allocation = lottery.allocate(assignment.shorts, assignment.contracts, fallback.seed)
   Share { assignment, allocation, fallback }
+}
+
+pub fn Share.is_unsigned_draw(self) -> Bool { @fallback is not none and @sign_off is none }
+
+// Whether the share has a seed that gives a different allocation. This makes the draw again.
+pub fn Share.is_wrong_draw(self) -> Bool {
+  fallback = @fallback else return false
+  if not @assignment.is_covered() { panic("a share's allocation fits within its shorts") }
+  lottery.allocate(@assignment.shorts, @assignment.contracts, fallback.seed) != @allocation
+}
+
+// Returns false, and changes nothing, unless this is an unsigned draw that matches its seed.
+pub fn Share.sign(edit self, sign_off: SignOff) -> Bool {
+  if not @is_unsigned_draw() or @is_wrong_draw() { return false }
+  @sign_off = sign_off
+  true
+}
+
+// Whether `now` is `was`, apart from a sign-off that it has gained.
+pub spec fn keeps_share(was: Share, now: Share) -> Bool {
+  identical(now.assignment, was.assignment)
+    and identical(now.allocation, was.allocation)
+    and now.fallback == was.fallback
+    and (was.sign_off is none or now.sign_off == was.sign_off)
 }

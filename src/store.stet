@@ -12,8 +12,15 @@ const file_name = "results.json"
 // may come to name another folder, with another run's results.
 pub type Locked { folder: io.Folder, lock: io.Lock }
 
-pub fn lock(path: Path) -> Locked {
-  folder = io.Folder.open_or_create(path)
+// Creates the folder if it's missing.
+pub fn lock(path: Path) -> Locked { lock_folder(io.Folder.open_or_create(path)) }
+
+// Returns none if the folder is missing.
+pub fn lock_existing(path: Path) -> Locked? {
+  lock_folder(io.Folder.open_to_edit(path) catch io.Error { reason: :missing, .. } { return none })
+}
+
+fn lock_folder(take folder: io.Folder) -> Locked {
   lock = folder.lock(wait: 0s)
   Locked { folder, lock }
 }

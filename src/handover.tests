@@ -1,0 +1,164 @@
+// These tests take a night's results through the real main, on a simulated machine.
+import exec
+import io
+import time
+import server/scenarios { CommandResult, read_file, run_command, start_command, write_file }
+import ./main
+
+with scenarios
+
+// Saved before there were sign-offs. BIRCH and CEDAR each have a draw, and XYZ 40P is held back.
+const night: [u8] = embed "golden/before_sign_offs.json"
+
+const assignments = """
+  series,member,contracts
+  XYZ 50C,BIRCH,12
+  XYZ 50C,ACME,70
+  "ABC 1,200P",DELTA,0
+  "ABC 1,200P",CEDAR,30
+  "ABC 1,200P",BIRCH,3
+  "ABC 1,200P",ACME,5
+  XYZ 40P,ACME,3
+
+  """
+
+const shorts = """
+  series,member,account,contracts
+  XYZ 50C,BIRCH,B-7,20
+  XYZ 50C,BIRCH,B-9,10
+  XYZ 50C,ACME,A9,60
+  XYZ 50C,ACME,A10,40
+  XYZ 50C,ACME,A3,5
+  "ABC 1,200P",DELTA,D1,4
+  "ABC 1,200P",CEDAR,C-1,25
+  "ABC 1,200P",CEDAR,C-2,25
+  "ABC 1,200P",BIRCH,B-7,8
+  "ABC 1,200P",ACME,A9,5
+  XYZ 40P,ACME,A9,2
+
+  """
+
+const retry = "run --results r --assignments a.csv --shorts s.csv --programs /bin"
+const review = "review --results r"
+const sign_birch = `sign --results r --member BIRCH --by "Night desk"`
+
+fn with_night(scene: fn()) {
+  scenarios.run(
+    main.main,
+    autostart: false,
+    files: [("a.csv", assignments), ("s.csv", shorts)],
+    () => {
+      Exec.only_scripts = true
+      write_file("r/results.json", night)
+      scene()
+    },
+  )
+}
+
+fn saved() -> Text { read_file("r/results.json") else panic("nothing was saved") }
+
+fn edit_saved(from: Str, to: Str) {
+  expect saved().contains(from)
+  write_file("r/results.json", saved().replace(from, to))
+}
+
+fn refused(message: Str) -> CommandResult {
+  CommandResult { exit_code: 2, stderr: "allocate: {message}\n" }
+}
+
+// Runs the batch again with a new series, in which BIRCH's program crashes.
+fn finalize_another_draw() {
+  Exec.register("/bin/BIRCH", exec.Script { code: 1 })
+  write_file("a.csv", "{assignments}NEW,BIRCH,1\n")
+  write_file("s.csv", "{shorts}NEW,BIRCH,B-7,1\n")
+  expect run_command(retry).stdout == "3 series finalized, 1 held back\n"
+}
+
+// Leaves BIRCH's draw in XYZ 50C sound, but not what its seed gives.
+fn spoil_draw() { edit_saved(`"B-7":7,"B-9":5`, `"B-7":8,"B-9":4`) }
+
+const spoiled_log = "error: draw doesn't match its seed "
+  + "series=\"XYZ 50C\" member=\"BIRCH\" seed=244273340065226\n"
+
+test "a sign-off records the name and the time, and changes nothing else" {
+  with_night(() => {
+    start = Clock.now()
+    by = each("Night desk", " Night desk ")
+    expect run_command("sign --results r --member BIRCH --by '{by}'")
+      == CommandResult { stdout: "BIRCH: 1 signed off\n" }
+
+    (before, some(rest)) =
+      saved().cut_text(`,"sign_off":{"by":"Night desk","at":"`) else panic("no sign-off was saved")
+    (at, some(after)) = rest.cut_text(`"}`) else panic("the sign-off ends")
+    expect time.parse(at) is some(moment) and start <= moment <= Clock.now()
+    expect (before + after).bytes == night
+    expect run_command(review).stdout
+      .contains("(timed out after 2s)\n    signed off by Night desk\n    account  short")
+  })
+}
+
+test "a member with no unsigned draw can't be signed off" {
+  with_night(() => {
+    expect run_command(sign_birch).exit_code == 0
+    before = saved()
+    member = each("BIRCH", "ACME", "cedar", "NOBODY")
+    expect run_command("sign --results r --member {member} --by Ann")
+      == refused("{member} has no unsigned draw")
+    expect saved() == before
+  })
+}
+
+test "a sign-off needs a name that a series could have" {
+  with_night(() => {
+    by = each("", "--by ''", "--by ' '", "--by 'A\nB'", "--by 'A\u{200b}'", "--by 'A\u{a0}B'")
+    expect run_command("sign --results r --member BIRCH {by}").exit_code == 2
+    expect saved().bytes == night
+  })
+}
+
+test "a retry keeps a sign-off, and a draw that it finalizes needs its own" {
+  with_night(() => {
+    expect run_command(sign_birch).exit_code == 0
+    finalize_another_draw()
+    expect run_command(review).stdout.count("signed off by") == 1
+    expect run_command("sign --results r --member BIRCH --by Ann").stdout == "BIRCH: 1 signed off\n"
+    expect run_command(review).stdout.lines().filter(line => line.contains("signed off"))
+      == ["    signed off by Night desk", "    signed off by Ann"]
+  })
+}
+
+test "a draw that doesn't match its seed is logged and left unsigned, and the others are signed" {
+  with_night(() => {
+    finalize_another_draw()
+    spoil_draw()
+    for signed in [1, 0] {
+      stdout = "BIRCH: {signed} signed off\n"
+      expect run_command(sign_birch) == CommandResult { exit_code: 1, stdout, stderr: spoiled_log }
+    }
+
+    expect run_command(review).stdout.contains("a different allocation\n    account")
+    expect run_command("sign --results r --member CEDAR --by Ann")
+      == CommandResult { stdout: "CEDAR: 1 signed off\n" }
+  })
+}
+
+test "missing or damaged results are refused, and nothing is created" {
+  with_night(() => {
+    command = sign_birch
+    write_file("other/note", "")
+    for folder in ["absent", "other"] {
+      expect run_command(command.replace("--results r", "--results {folder}"))
+        == refused("there are no results in {folder}")
+    }
+
+    edit_saved(`"A9":5}}`, `"A9":4}}`)
+    before = saved()
+    result = run_command(command)
+    expect result.exit_code == 2 and result.stdout == "" and result.stderr.contains("are damaged")
+    expect saved() == before
+    scenarios.main_host().run_function(() => {
+      expect not io.exists("absent") and io.list_names("other") == ["note"]
+      expect io.list_names("r") == ["results.json"]
+    })
+  })
+}
