@@ -41,6 +41,8 @@ const shorts = """
 const retry = "run --results r --assignments a.csv --shorts s.csv --programs /bin"
 const review = "review --results r"
 const sign_birch = `sign --results r --member BIRCH --by "Night desk"`
+const sign_cedar = "sign --results r --member CEDAR --by Ann"
+const release = "release --results r"
 
 fn with_night(scene: fn()) {
   scenarios.run(
@@ -137,14 +139,13 @@ test "a draw that doesn't match its seed is logged and left unsigned, and the ot
     }
 
     expect run_command(review).stdout.contains("a different allocation\n    account")
-    expect run_command("sign --results r --member CEDAR --by Ann")
-      == CommandResult { stdout: "CEDAR: 1 signed off\n" }
+    expect run_command(sign_cedar) == CommandResult { stdout: "CEDAR: 1 signed off\n" }
   })
 }
 
 test "missing or damaged results are refused, and nothing is created" {
   with_night(() => {
-    command = sign_birch
+    command = each(sign_birch, release)
     write_file("other/note", "")
     for folder in ["absent", "other"] {
       expect run_command(command.replace("--results r", "--results {folder}"))
@@ -160,5 +161,125 @@ test "missing or damaged results are refused, and nothing is created" {
       expect not io.exists("absent") and io.list_names("other") == ["note"]
       expect io.list_names("r") == ["results.json"]
     })
+  })
+}
+
+test "programs' allocations are released at once, and each draw after its sign-off" {
+  with_night(() => {
+    stdout = """
+      release 1
+        ACME: 2 series
+        BIRCH: 1 series
+        DELTA: 1 series
+      draws waiting: 2, series held back: 1
+
+      """
+    expect run_command(release) == CommandResult { exit_code: 1, stdout }
+    expect run_command(release) == CommandResult {
+      exit_code: 1,
+      stdout: "nothing to release\ndraws waiting: 2, series held back: 1\n",
+    }
+
+    expect run_command(sign_birch) == CommandResult { stdout: "BIRCH: 1 signed off\n" }
+    before = saved()
+    expect run_command(retry).stdout == "2 series finalized, 1 held back\n" and saved() == before
+    expect run_command(release) == CommandResult {
+      exit_code: 1,
+      stdout: "release 2\n  BIRCH: 1 series\ndraws waiting: 1, series held back: 1\n",
+    }
+
+    report = """
+      XYZ 50C: finalized
+        BIRCH: 12 assigned, allocated at RANDOM with seed 244273340065226 (timed out after 2s)
+          signed off by Night desk
+          in release 2
+          account  short  allocated
+          B-7         20          7
+          B-9         10          5
+        ACME: 70 assigned, allocated by its program
+          in release 1
+          account  short  allocated
+          A9          60         60
+          A10         40         10
+          A3           5          0
+
+      ABC 1,200P: finalized
+        DELTA: 0 assigned, allocated by its program
+          in release 1
+          account  short  allocated
+          D1           4          0
+        CEDAR: 30 assigned, allocated at RANDOM with seed 94401502312008 ({cedar_cause})
+          account  short  allocated
+          C-1         25         15
+          C-2         25         15
+        BIRCH: 3 assigned, allocated by its program
+          in release 1
+          account  short  allocated
+          B-7          8          3
+        ACME: 5 assigned, allocated by its program
+          in release 1
+          account  short  allocated
+          A9           5          5
+
+      XYZ 40P: HELD BACK
+        ACME: it's assigned 3 but its customers are short 2
+
+      2 series finalized, 1 held back
+
+      """
+    expect run_command(review) == CommandResult { exit_code: 1, stdout: report }
+  })
+}
+
+const cedar_cause = "output rejected: the total is 25 but 30 were assigned"
+
+test "release exits with 0 once no draw is waiting and no series is held back" {
+  with_night(() => {
+    expect run_command(sign_birch).exit_code == 0 and run_command(sign_cedar).exit_code == 0
+    first = run_command(release)
+    expect first.exit_code == 1 and first.stdout.ends_with("waiting: 0, series held back: 1\n")
+
+    Exec.register("/bin/ACME", exec.Script { steps: [:stdout("A9 3\n")] })
+    write_file("s.csv", shorts.replace("A9,2", "A9,3"))
+    expect run_command(retry).exit_code == 0
+    for start in ["release 2\n  ACME: 1 series", "nothing to release"] {
+      expect run_command(release)
+        == CommandResult { stdout: "{start}\ndraws waiting: 0, series held back: 0\n" }
+    }
+  })
+}
+
+test "a draw that doesn't match its seed is logged and left waiting, even if it's signed off" {
+  with_night(() => {
+    if each(true, false) { expect run_command(sign_birch).exit_code == 0 }
+    expect run_command(sign_cedar).exit_code == 0
+    spoil_draw()
+    stdout = """
+      release 1
+        ACME: 2 series
+        BIRCH: 1 series
+        CEDAR: 1 series
+        DELTA: 1 series
+      draws waiting: 1, series held back: 1
+
+      """
+    expect run_command(release) == CommandResult { exit_code: 1, stdout, stderr: spoiled_log }
+  })
+}
+
+test "a sign-off or a release that no command could have made is damage" {
+  with_night(() => {
+    (place, added) = each(
+      (`"allocation":{"A9":5}`, `"sign_off":{"by":"Ann","at":"2027-01-07T13:00:00Z"}`),
+      (`"allocation":{"B-7":7,"B-9":5}`, `"release":1`),
+      (`"allocation":{"A9":5}`, `"release":0`),
+      (`"allocation":{"A9":5}`, `"release":2`),
+      (`"allocation":{"A9":5}`, `"release":9223372036854775807`),
+      (`"allocation":{"A9":5}`, `"release":2,"release":1`),
+    )
+    edit_saved(place, "{place},{added}")
+    before = saved()
+    result = run_command(each(release, sign_cedar, review, retry))
+    expect result.exit_code == 2 and result.stderr.contains("are damaged") and saved() == before
   })
 }

@@ -16,9 +16,10 @@ import ./store { Locked }
 
 // Divides assigned option contracts among each clearing member's customers.
 type Command =
-  | run(RunOptions)        // run the members' programs, and finalize each series
-  | review(ReviewOptions)  // list the allocations, and check the random ones against their seeds
-  | sign(SignOptions)      // sign off a member's random allocations
+  | run(RunOptions)          // run the members' programs, and finalize each series
+  | review(ReviewOptions)    // list the allocations, and check the random ones against their seeds
+  | sign(SignOptions)        // sign off a member's random allocations
+  | release(ReleaseOptions)  // put every allocation that's ready into a new release
 
 data RunOptions {
   assignments: cli.File,   // CSV with the columns series, member, contracts and, ideally, open
@@ -39,6 +40,10 @@ data SignOptions {
   by: batch.SeriesName,  // who checked them
 }
 
+data ReleaseOptions {
+  results: cli.File,  // where a run kept its results
+}
+
 type Timeout = Duration where it > 0s, "must be more than 0s"
 type Jobs = Int where it >= 1
 
@@ -55,6 +60,8 @@ ReviewOptions is cli.Cli { results as "--results FOLDER" }
 SignOptions is cli.Cli {
   results as "--results FOLDER", member as "--member NAME", by as "--by NAME"
 }
+
+ReleaseOptions is cli.Cli { results as "--results FOLDER" }
 
 const needs_attention: u8 = 1
 const not_started: u8 = 2
@@ -86,7 +93,7 @@ spec fn has_whole_input() -> Bool {
   }
 }
 
-// What's saved has every series, allocation and sign-off that was saved before.
+// What's saved has every series, allocation, sign-off and release that was saved before.
 claim before Locked.save(folder, saved) {
   last Locked.load(folder) returned loaded
     and if loaded is some(was) { keeps_allocations(was, saved) }
@@ -133,6 +140,7 @@ fn main() -> u8 {
     :run(options) => run(options)
     :review(options) => print_review(options.results.path())
     :sign(options) => sign(options)
+    :release(options) => release(options.results.path())
   } catch stop {
     io.report(stop.exit_code, "allocate: {system.unquoted_line(stop.message)}")
   }
@@ -196,14 +204,36 @@ fn sign(options: SignOptions) -> u8 {
   if signed == 0 and refused == 0 { fail Stop { message: "{member} has no unsigned draw" } }
 
   if signed > 0 { save(folder, results) }
-  print_summary("{member}: {signed} signed off\n")
+  print_summary("{member}: {signed} signed off\n", "{signed} signed off")
   if refused == 0 { 0 } else { needs_attention }
 }
 
-fn print_summary(summary: Str) {
+fn release(path: Path) -> u8 {
+  folder = lock_existing(path)
+  var results = load(path, () => folder.load()) else fail no_results(path)
+  released = results.release()
+  _ = handover.log_wrong_draws(results, share => share.release is none)
+
+  (waiting, held) = (handover.count_unreleased(results), results.held_count())
+  remaining = "draws waiting: {waiting}, series held back: {held}\n"
+  if released is some(number) {
+    save(folder, results)
+
+    // Asking again won't give this number, and staff need it for the notices.
+    print_summary(
+      handover.describe_release(results, number) + remaining,
+      "release {number} was saved",
+    )
+  } else {
+    print_summary("nothing to release\n{remaining}", "there was nothing to release")
+  }
+
+  if waiting == 0 and held == 0 { 0 } else { needs_attention }
+}
+
+fn print_summary(summary: Str, done: Str = "the results were saved") {
   io.write_stdout(summary) catch e {
-    message = "the results were saved, but the summary was lost: {e}"
-    fail Stop { exit_code: output_lost, message }
+    fail Stop { exit_code: output_lost, message: "{done}, but the summary was lost: {e}" }
   }
 }
 

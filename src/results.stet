@@ -2,7 +2,7 @@
 import json { Json }
 import ./batch { Series }
 import ./positions { Assignment }
-import ./shares { Share, SignOff, keeps_share }
+import ./shares { ReleaseNumber, Share, SignOff, keeps_share }
 
 pub type Outcome = finalized(Finalized) | held_back(HeldBack)
 pub data HeldBack { reasons: List<Text> }
@@ -28,8 +28,8 @@ fn has_one_per_member(shares: [Share]) -> Bool {
 Outcome is Json { tag = :member("status") }
 
 pub type Results { pub readonly series: Map<Text, Outcome> = Map() }
-  // No series is dropped, and one that's finalized never changes, except as it's signed off.
-  claim every method except [sign] { keeps_outcomes(old self, self) }
+  // No series is dropped, and one that's finalized only gains sign-offs and releases.
+  claim every method except [sign, release] { keeps_outcomes(old self, self) }
   claim every method { keeps_allocations(old self, self) }
 
 pub Results is Json { is_saved = true }
@@ -150,4 +150,40 @@ pub fn Results.sign(edit self, member: Str, sign_off: SignOff) -> Int {
   }
 
   signed
+}
+
+// Puts every share that's ready, and isn't in a release yet, into a new one. Returns its number, or
+// none if there's no such share.
+pub fn Results.release(edit self) -> ReleaseNumber? {
+  number = @last_release() + 1
+  var is_used = false
+  for _, edit outcome in @series {
+    if edit outcome is :finalized(finalized) {
+      for edit share in finalized.shares {
+        if share.put_in_release(number) { is_used = true }
+      }
+    }
+  }
+
+  if is_used { number } else { none }
+}
+
+// Returns 0 if nothing has been released.
+fn Results.last_release(self) -> Int {
+  var last = 0
+  @each_share((_, share) => {
+    if share.release is some(number) { last = max(last, number) }
+  })
+
+  last
+}
+
+// Whether a release is missing from before the last. Its shares could be released a second time.
+pub fn Results.has_lost_release(self) -> Bool {
+  var numbers = Set<Int>()
+  @each_share((_, share) => {
+    if share.release is some(number) { numbers.add(number) }
+  })
+
+  numbers.size != @last_release()
 }

@@ -52,6 +52,7 @@ fn Report.add_share(edit self, share: Share) {
   }
 
   if share.sign_off is some(sign_off) { @add_line("    signed off by {sign_off.by}") }
+  if share.release is some(number) { @add_line("    in release {number}") }
 
   var rows: List<List<Text>> = [["account", "short", "allocated"]]
   for account, open in share.assignment.shorts {

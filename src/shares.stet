@@ -11,15 +11,19 @@ pub data Fallback { cause: Text, seed: Seed }
 // Who checked a draw, and when.
 pub data SignOff { by: Text, at: Moment }
 
+pub type ReleaseNumber = Int where it >= 1
+
 pub type Share {
   pub readonly assignment: Assignment,
   pub readonly allocation: Allocation,
   pub readonly fallback: Fallback?,  // none if the member's program made the allocation
   pub readonly sign_off: SignOff? = none,
+  pub readonly release: ReleaseNumber? = none,
 }
   // These are also tested as a Share is read, so a file that was edited can't get round them.
   claim checks.is_sound(@allocation, @assignment)
   claim if @sign_off is not none { @fallback is not none }
+  claim if @fallback is not none and @release is not none { @sign_off is not none }
 
 pub Share is Json
 
@@ -71,10 +75,18 @@ pub fn Share.sign(edit self, sign_off: SignOff) -> Bool {
   true
 }
 
-// Whether `now` is `was`, apart from a sign-off that it has gained.
+// Returns false, and changes nothing, unless the share is ready and isn't in a release yet.
+pub fn Share.put_in_release(edit self, number: ReleaseNumber) -> Bool {
+  if @release is not none or @is_unsigned_draw() or @is_wrong_draw() { return false }
+  @release = number
+  true
+}
+
+// Whether `now` is `was`, apart from a sign-off or a release that it has gained.
 pub spec fn keeps_share(was: Share, now: Share) -> Bool {
   identical(now.assignment, was.assignment)
     and identical(now.allocation, was.allocation)
     and now.fallback == was.fallback
     and (was.sign_off is none or now.sign_off == was.sign_off)
+    and (was.release is none or now.release == was.release)
 }

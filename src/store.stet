@@ -41,5 +41,7 @@ fn read_from(folder: io.Folder) -> Results? {
   // A run may have stopped between replacing the file and syncing. Staff mustn't be shown a
   // finalization that a power cut could still undo.
   folder.sync()
-  json.decode_strict<Results>(saved) catch e { fail Damaged { cause: "{e}" } }
+  results = json.decode_strict<Results>(saved) catch e { fail Damaged { cause: "{e}" } }
+  if results.has_lost_release() { fail Damaged { cause: "a release is missing" } }
+  results
 }
