@@ -43,6 +43,7 @@ const review = "review --results r"
 const sign_birch = `sign --results r --member BIRCH --by "Night desk"`
 const sign_cedar = "sign --results r --member CEDAR --by Ann"
 const release = "release --results r"
+const notice = "notice --results r --release"
 
 fn with_night(scene: fn()) {
   scenarios.run(
@@ -145,7 +146,7 @@ test "a draw that doesn't match its seed is logged and left unsigned, and the ot
 
 test "missing or damaged results are refused, and nothing is created" {
   with_night(() => {
-    command = each(sign_birch, release)
+    command = each(sign_birch, release, "{notice} 1")
     write_file("other/note", "")
     for folder in ["absent", "other"] {
       expect run_command(command.replace("--results r", "--results {folder}"))
@@ -281,5 +282,76 @@ test "a sign-off or a release that no command could have made is damage" {
     before = saved()
     result = run_command(each(release, sign_cedar, review, retry))
     expect result.exit_code == 2 and result.stderr.contains("are damaged") and saved() == before
+  })
+}
+
+fn printed(rows: [Text]) -> CommandResult {
+  header = "release,series,member,account,contracts,seed\n"
+  CommandResult { stdout: header + rows.map(row => "{row}\n").join("") }
+}
+
+test "a notice has a row for each account that gets contracts, and stays the same" {
+  with_night(() => {
+    acme: List<Text> = [
+      `1,"ABC 1,200P",ACME,A9,5,`,
+      "1,XYZ 50C,ACME,A10,10,",
+      "1,XYZ 50C,ACME,A9,60,",
+    ]
+    birch: List<Text> = [`1,"ABC 1,200P",BIRCH,B-7,3,`]
+    for command in [release, sign_birch, retry, release] {
+      _ = run_command(command)
+      before = saved()
+      expect run_command("{notice} 1 --member ACME") == printed(acme)
+      expect run_command("{notice} 1 --member BIRCH") == printed(birch)
+      expect run_command("{notice} 1 --member DELTA") == printed([])
+      expect run_command("{notice} 1") == printed(acme + birch)
+      expect saved() == before
+    }
+
+    expect run_command("{notice} 2")
+      == printed(["2,XYZ 50C,BIRCH,B-7,7,244273340065226", "2,XYZ 50C,BIRCH,B-9,5,244273340065226"])
+  })
+}
+
+test "there's no notice for a missing release, or for a member who isn't in it" {
+  with_night(() => {
+    expect run_command("{notice} 1") == refused("there's no release 1")
+    expect run_command(release).exit_code == 1
+    for number in [2, 0, -1] {
+      expect run_command("{notice} {number}") == refused("there's no release {number}")
+    }
+
+    for member in ["CEDAR", "acme", "ACM", ""] {
+      expect run_command("{notice} 1 --member '{member}'")
+        == refused("there's no release 1 for {member}")
+    }
+  })
+}
+
+test "a notice quotes only commas and quotes, and names are in the order of their bytes" {
+  with_night(() => {
+    edit_saved(`"XYZ 50C"`, `"ABC 1"`)
+    edit_saved(`"ACME"`, `"acme"`)
+    edit_saved(`"A9"`, `"\"é\""`)
+    edit_saved(`"A10"`, `"='A';#"`)
+    expect run_command(release).stdout.lines()[1..4]
+      == ["  BIRCH: 1 series", "  DELTA: 1 series", "  acme: 2 series"]
+    expect run_command("{notice} 1") == printed([
+      `1,"ABC 1,200P",BIRCH,B-7,3,`,
+      `1,ABC 1,acme,"""é""",60,`,
+      `1,ABC 1,acme,='A';#,10,`,
+      `1,"ABC 1,200P",acme,"""é""",5,`,
+    ])
+  })
+}
+
+test "a draw that was altered after its release isn't sent out with its seed" {
+  with_night(() => {
+    expect run_command(sign_birch).exit_code == 0 and run_command(release).exit_code == 1
+    acme = run_command("{notice} 1 --member ACME")
+    spoil_draw()
+    expect run_command("{notice} 1 {each("", "--member BIRCH")}")
+      == refused("the results in r are damaged: BIRCH's draw in XYZ 50C doesn't match its seed")
+    expect acme.exit_code == 0 and run_command("{notice} 1 --member ACME") == acme
   })
 }

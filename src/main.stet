@@ -7,6 +7,7 @@ import system
 import tasks
 import ./batch { Series }
 import ./handover
+import ./notices
 import ./programs { Ending, Job }
 import ./results { Results, is_finalized_as, keeps_allocations, keeps_outcomes }
 import ./review
@@ -20,6 +21,7 @@ type Command =
   | review(ReviewOptions)    // list the allocations, and check the random ones against their seeds
   | sign(SignOptions)        // sign off a member's random allocations
   | release(ReleaseOptions)  // put every allocation that's ready into a new release
+  | notice(NoticeOptions)    // print a release's allocations as CSV
 
 data RunOptions {
   assignments: cli.File,   // CSV with the columns series, member, contracts and, ideally, open
@@ -44,6 +46,12 @@ data ReleaseOptions {
   results: cli.File,  // where a run kept its results
 }
 
+data NoticeOptions {
+  results: cli.File,  // where a run kept its results
+  release: Int,       // the release's number
+  member: Text?,      // print only this member's part
+}
+
 type Timeout = Duration where it > 0s, "must be more than 0s"
 type Jobs = Int where it >= 1
 
@@ -62,6 +70,7 @@ SignOptions is cli.Cli {
 }
 
 ReleaseOptions is cli.Cli { results as "--results FOLDER" }
+NoticeOptions is cli.Cli { results as "--results FOLDER", member as "--member NAME" }
 
 const needs_attention: u8 = 1
 const not_started: u8 = 2
@@ -141,6 +150,7 @@ fn main() -> u8 {
     :review(options) => print_review(options.results.path())
     :sign(options) => sign(options)
     :release(options) => release(options.results.path())
+    :notice(options) => print_notice(options)
   } catch stop {
     io.report(stop.exit_code, "allocate: {system.unquoted_line(stop.message)}")
   }
@@ -247,6 +257,25 @@ fn print_review(folder: Path) -> u8 {
   if results.held_count() == 0 and report.wrong_draws == 0 { 0 } else { needs_attention }
 }
 
+fn print_notice(options: NoticeOptions) -> u8 {
+  (folder, number) = (options.results.path(), options.release)
+  results = load(folder, () => store.peek(folder)) else fail no_results(folder)
+  notice = notices.collect(results, number, options.member) catch draw {
+    fail damaged(folder, "{draw.member}'s draw in {draw.series} doesn't match its seed")
+  }
+
+  if notice.is_empty() {
+    whose = if options.member is some(member) { " for {member}" } else { "" }
+    fail Stop { message: "there's no release {number}{whose}" }
+  }
+
+  io.write_stdout(notices.to_csv(number, notice)) catch e {
+    fail Stop { exit_code: output_lost, message: "the notice is incomplete: {e}" }
+  }
+
+  0
+}
+
 fn run_programs(all_series: [Series], options: RunOptions) -> List<Ending> {
   limits = programs.Options {
     folder: options.programs.path(),
@@ -294,14 +323,16 @@ fn no_results(folder: Path) -> Stop {
   Stop { message: "there are no results in {folder.display()}" }
 }
 
+fn damaged(folder: Path, cause: Str) -> Stop {
+  Stop { message: "the results in {folder.display()} are damaged: {cause}" }
+}
+
 fn load(folder: Path, read_results: fn() -> Results? fails io.Error | store.Damaged) -> Results? {
   read_results() catch e {
-    message = match e {
-      io.Error(cause) => "{cause}"
-      store.Damaged(damaged) => "the results in {folder.display()} are damaged: {damaged.cause}"
+    fail match e {
+      io.Error(cause) => Stop { message: "{cause}" }
+      store.Damaged(damage) => damaged(folder, damage.cause)
     }
-
-    fail Stop { message }
   }
 }
 
