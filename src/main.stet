@@ -34,6 +34,7 @@ data RunOptions {
 
 data ReviewOptions {
   results: cli.File,  // where a run kept its results
+  exceptions: Bool,   // list only held-back series, and draws that are unsigned or wrong
 }
 
 data SignOptions {
@@ -147,7 +148,7 @@ fn main() -> u8 {
   command = cli.read<Command>("allocate") catch e { return cli.report(e) }
   match command {
     :run(options) => run(options)
-    :review(options) => print_review(options.results.path())
+    :review(options) => print_review(options.results.path(), options.exceptions)
     :sign(options) => sign(options)
     :release(options) => release(options.results.path())
     :notice(options) => print_notice(options)
@@ -247,9 +248,9 @@ fn print_summary(summary: Str, done: Str = "the results were saved") {
   }
 }
 
-fn print_review(folder: Path) -> u8 {
+fn print_review(folder: Path, only_exceptions: Bool) -> u8 {
   results = load(folder, () => store.peek(folder)) else fail no_results(folder)
-  report = review.report(results)
+  report = review.report(results, only_exceptions)
   io.write_stdout(report.text) catch e {
     fail Stop { exit_code: output_lost, message: "the report is incomplete: {e}" }
   }

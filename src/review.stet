@@ -6,10 +6,11 @@ import ./shares { Share }
 
 pub data Report { text: Text = "", wrong_draws: Int = 0 }
 
-// Lists every series, and draws each random allocation again from its recorded seed.
-pub fn report(results: Results) -> Report {
+// Lists every series, or only what needs attention. Either way, it draws each random allocation
+// again from its recorded seed.
+pub fn report(results: Results, only_exceptions: Bool) -> Report {
   var report = Report {}
-  for name, outcome in results.series { report.add_series(name, outcome) }
+  for name, outcome in results.series { report.add_series(name, outcome, only_exceptions) }
   report.add_line(summary(results))
   if report.wrong_draws > 0 {
     report.add_line("random allocations that don't match their seeds: {report.wrong_draws}")
@@ -23,11 +24,20 @@ pub fn summary(results: Results) -> Text {
   "{results.series.size - held_count} series finalized, {held_count} held back"
 }
 
-fn Report.add_series(edit self, name: Str, outcome: Outcome) {
+fn Report.add_series(edit self, name: Str, outcome: Outcome, only_exceptions: Bool) {
   match outcome {
     :finalized(finalized) => {
-      @add_line("{name}: finalized")
-      for share in finalized.shares { @add_share(share) }
+      var is_listed = false
+      for share in finalized.shares {
+        is_wrong = share.is_wrong_draw()
+        if only_exceptions and not is_wrong and not share.is_unsigned_draw() { continue }
+
+        if not is_listed { @add_line("{name}: finalized") }
+        is_listed = true
+        @add_share(share, is_wrong)
+      }
+
+      if not is_listed { return }
     }
     :held_back(held) => {
       @add_line("{name}: HELD BACK")
@@ -38,13 +48,13 @@ fn Report.add_series(edit self, name: Str, outcome: Outcome) {
   @add_line("")
 }
 
-fn Report.add_share(edit self, share: Share) {
+fn Report.add_share(edit self, share: Share, is_wrong: Bool) {
   heading = "  {share.assignment.member}: {share.assignment.contracts} assigned"
   match share.fallback {
     none => @add_line("{heading}, allocated by its program")
     some(fallback) => {
       @add_line("{heading}, allocated at RANDOM with seed {fallback.seed} ({fallback.cause})")
-      if share.is_wrong_draw() {
+      if is_wrong {
         @add_line("    WRONG: that seed gives a different allocation")
         @wrong_draws += 1
       }
