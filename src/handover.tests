@@ -1,6 +1,7 @@
 // These tests take a night's results through the real main, on a simulated machine.
 import exec
 import io
+import tasks
 import time
 import server/scenarios { CommandResult, read_file, run_command, start_command, write_file }
 import ./main
@@ -402,5 +403,77 @@ test "the exceptions end as the full review does, and include a released draw th
 
       """
     expect run_command("{review} --exceptions") == CommandResult { exit_code: 1, stdout }
+  })
+}
+
+test "sign and release save all or nothing" {
+  set_time_limit(120s)
+  with_night(() => scenarios.check_all_or_nothing(each(sign_birch, release), reads: [review]))
+}
+
+test "what sign or release has printed survives whatever fails" {
+  with_night(() => {
+    (command, line) = each((sign_birch, "signed off by Night desk"), (release, "in release 1"))
+    result = simulate(() => run_command(command))
+    if result.stdout != "" { expect run_command(review).stdout.contains(line) }
+  })
+}
+
+test "two commands at once end as if one had come first" {
+  set_time_limit(120s)
+  with_night(() => {
+    (first, second) = each(
+      (release, release),
+      (release, sign_birch),
+      (sign_birch, release),
+      (sign_birch, sign_cedar),
+      (release, "{notice} 1"),
+    )
+    scenarios.check_concurrent(first, second, reads: [review], busy: ["another run is using"])
+  })
+}
+
+test "during a run, notice works but sign and release are refused" {
+  with_night(() => {
+    expect run_command(release).exit_code == 1
+    sent = run_command("{notice} 1")
+    before = saved()
+
+    Exec.register("/bin/ACME", exec.Script { steps: [:sleep(20s)] })
+    process = start_command(retry)
+    _ = tasks.sleep(5s)
+    for command in [sign_birch, release] {
+      expect run_command(command) == refused("another run is using r")
+    }
+
+    expect sent.exit_code == 0 and run_command("{notice} 1") == sent
+    expect process.wait_for_exit(1m) == 1 and saved() == before
+  })
+}
+
+test "sign and release print nothing if they can't save" {
+  with_night(() => {
+    scenarios.set_disk_fault(:full)
+    result = run_command(each(sign_birch, release))
+    expect result.exit_code == 3 and result.stdout == "" and saved().bytes == night
+    expect result.stderr.starts_with("allocate: the results may not have been saved: ")
+  })
+}
+
+test "a command that can't print says what it had done" {
+  with_night(() => {
+    for (command, message) in [
+      (sign_birch, "1 signed off, but the summary was lost"),
+      (release, "release 1 was saved, but the summary was lost"),
+      (release, "there was nothing to release, but the summary was lost"),
+      ("{notice} 1", "the notice is incomplete"),
+    ] {
+      process = start_command(command, has_piped_output: true)
+      process.close_output()
+      expect process.wait_for_exit(10s) == 3
+      expect process.stderr().starts_with("allocate: {message}: ")
+    }
+
+    expect run_command(review).stdout.contains("signed off by Night desk\n    in release 1\n")
   })
 }
