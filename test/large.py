@@ -35,9 +35,11 @@ with open("shorts.csv", "w") as file:
         file.writelines(f"{series},{member},{account},{n}\n" for account, n in accounts.items())
 
 
-def allocate(arguments):
+def allocate(arguments, exit_code=0):
     command = [os.environ["PROGRAM"], *arguments.split(), "--results", "results"]
-    return subprocess.run(command, check=True, capture_output=True, text=True)
+    result = subprocess.run(command, capture_output=True, text=True)
+    assert result.returncode == exit_code, (arguments, result.returncode, result.stderr)
+    return result
 
 
 run = allocate("run --assignments assignments.csv --shorts shorts.csv --programs programs")
@@ -61,3 +63,24 @@ assert not assigned, "some assignments were dropped"
 assert max(int(word.removeprefix("seed=")) for word in logged_seeds) >= 9 * 10**14
 
 assert allocate("review").stdout.endswith("\n500 series finalized, 0 held back\n")
+
+# Every allocation reaches its member's notice, the program's at once and the draws once they're signed.
+first = allocate("release", exit_code=1).stdout
+assert first == "release 1\n  fifo: 500 series\ndraws waiting: 1000, series held back: 0\n", first
+for member in ["crashes", "silent"]:
+    assert allocate(f"sign --member {member} --by Ann").stdout == f"{member}: 500 signed off\n"
+assert allocate("review --exceptions").stdout == "500 series finalized, 0 held back\n"
+assert allocate("release").stdout.startswith("release 2\n  crashes: 500 series\n  silent: 500")
+
+for number in [1, 2]:
+    rows = sorted(
+        (share["assignment"]["member"], series, account, n, share.get("fallback", {}).get("seed", ""))
+        for series, outcome in results["series"].items()
+        for share in outcome["shares"]
+        for account, n in share["allocation"].items()
+        if n > 0 and ("fallback" in share) == (number == 2)
+    )
+    expected = "release,series,member,account,contracts,seed\n" + "".join(
+        f"{number},{series},{member},{account},{n},{seed}\n" for member, series, account, n, seed in rows
+    )
+    assert allocate(f"notice --release {number}").stdout == expected, number
