@@ -109,6 +109,13 @@ fn check_notice(model: [Allocation], number: Int, member: Member) -> List<List<T
   rows
 }
 
+// These finish any night, with as many releases as they can.
+fn closing_steps() -> List<Step> {
+  retries = Series.all.map(series => Step.retry_with(series))
+  sign_offs = Member.all.map(member => Step.sign(member))
+  (retries + sign_offs).flat_map(step => [step, :release])
+}
+
 test "each allocation is released once, as soon as it's ready, and its notice never changes" (
   assigned: [[Few; 3]; 3],
   steps: List<Step>,
@@ -124,7 +131,7 @@ test "each allocation is released once, as soon as it's ready, and its notice ne
     }
 
     run_batch(model)
-    for step in steps {
+    for step in steps + closing_steps() {
       match step {
         :retry_with(series) => {
           for edit item in model {
@@ -140,6 +147,7 @@ test "each allocation is released once, as soon as it's ready, and its notice ne
       }
     }
 
+    expect model.all(item => item.release is not none)
     for at, text in sent {
       expect run_command("notice --results r --release {at + 1}") == CommandResult { stdout: text }
       expect csv.rows(text, ',')[1..]
