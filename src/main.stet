@@ -9,10 +9,13 @@ import ./batch { Series }
 import ./handover
 import ./notices
 import ./programs { Ending, Job }
-import ./results { Results, is_finalized_as, keeps_allocations, keeps_outcomes }
+import ./results {
+  Results, adds_only_fresh, every_share, is_finalized_as, is_release_of, is_sign_off_of,
+  keeps_allocations, keeps_releases_closed, keeps_outcomes,
+}
 import ./review
 import ./settling
-import ./shares { SignOff }
+import ./shares { SignOff, is_fresh }
 import ./store { Locked }
 
 // Divides assigned option contracts among each clearing member's customers.
@@ -109,18 +112,50 @@ claim before Locked.save(folder, saved) {
     and if loaded is some(was) { keeps_allocations(was, saved) }
 }
 
-// A run doesn't change a finalized series at all.
-claim before Locked.save(folder, saved) inside finalize_batch {
-  last Locked.load(folder) returned loaded and if loaded is some(was) { keeps_outcomes(was, saved) }
+// Nothing joins an earlier release. With the claim above, that means that a release never changes.
+claim before Locked.save(folder, saved) {
+  last Locked.load(folder) returned loaded
+    and if loaded is some(was) { keeps_releases_closed(was, saved) }
+}
+
+// A sign-off or a release is made from the results as they were loaded, and is all that's changed.
+claim before Locked.save(folder, saved) {
+  if Results.sign called {
+    last Locked.load(folder) returned loaded
+      and last Results.sign(_, member, sign_off) returned _
+      and loaded is some(was)
+      and is_sign_off_of(was, saved, member, sign_off)
+  }
+}
+
+claim before Locked.save(folder, saved) {
+  if Results.release called {
+    last Locked.load(folder) returned loaded
+      and last Results.release returned number
+      and loaded is some(was)
+      and is_release_of(was, saved, number)
+  }
+}
+
+// Any other save leaves the finalized series unchanged, and signs off and releases nothing.
+claim before Locked.save(folder, saved) {
+  Results.sign called
+    or Results.release called
+    or (last Locked.load(folder) returned loaded and match loaded {
+      some(was) => keeps_outcomes(was, saved) and adds_only_fresh(was, saved)
+      none => every_share(saved, is_fresh)
+    })
 }
 
 // Each series in the batch was either finalized before, from the same input, or is settled from the
 // endings of its own jobs.
-claim before Locked.save(_, saved) inside finalize_batch {
-  last read_batch returned all_series
-    and last Locked.load returned loaded
-    and last programs.run_all(jobs, _) returned endings
-    and is_batch_done(all_series, loaded, jobs, endings, saved)
+claim before Locked.save(_, saved) {
+  Results.sign called
+    or Results.release called
+    or (last read_batch returned all_series
+      and last Locked.load returned loaded
+      and last programs.run_all(jobs, _) returned endings
+      and is_batch_done(all_series, loaded, jobs, endings, saved))
 }
 
 spec fn is_batch_done(
@@ -204,6 +239,8 @@ fn finalize_batch(options: RunOptions) -> u8 {
 }
 
 fn sign(options: SignOptions) -> u8 {
+  claim before Results.sign(_, member, _) { member == options.member }
+
   (path, member) = (options.results.path(), options.member)
   folder = lock_existing(path)
   var results = load(path, () => folder.load()) else fail no_results(path)
@@ -220,6 +257,11 @@ fn sign(options: SignOptions) -> u8 {
 }
 
 fn release(path: Path) -> u8 {
+  // A release is only announced once it's saved.
+  claim before print_summary(_, _) {
+    last Results.release returned number and (number is none or Locked.save returned _)
+  }
+
   folder = lock_existing(path)
   var results = load(path, () => folder.load()) else fail no_results(path)
   released = results.release()

@@ -5,8 +5,8 @@ import ./lottery
 import ./positions { Assignment }
 import ./programs { Ending, Job }
 import ./protocol
-import ./results { Finalization, Finalized, Outcome, Results, covers }
-import ./shares { Fallback, Share, is_as_drawn, is_as_given }
+import ./results { Finalization, Finalized, Outcome, Results, adds_only_fresh, covers }
+import ./shares { Fallback, Share, is_as_drawn, is_as_given, is_fresh }
 
 // Returns a job for each assignment, in the order that `settle_all` expects their endings.
 pub fn jobs_for(all_series: [Series]) -> List<Job> {
@@ -37,6 +37,7 @@ pub fn settle_all(edit results: Results, all_series: [Series], endings: [Ending]
   proved require every series in all_series { not results.is_finalized(series.name) }
 
   claim are_settled(results, all_series, endings)
+  claim adds_only_fresh(old results, results)
   claim every name: Text {
     all_series.any(series => series.name == name)
       or identical(results.series.get(name), (old results).series.get(name))
@@ -90,13 +91,15 @@ spec fn can_allocate(series: Series, assignment: Assignment, ending: Ending) -> 
     and if series.stated_open.get(assignment.member) is some(open) { short == open }
 }
 
-// A right answer is kept, and anything else is replaced by a draw.
+// A right answer is kept, and anything else is replaced by a draw. Neither is signed off or
+// released.
 spec fn is_due_share(share: Share, ending: Ending) -> Bool {
-  if ending is :answered(output) and protocol.is_right_answer(output, share.assignment) {
-    is_as_given(share, output)
-  } else {
-    is_as_drawn(share)
-  }
+  is_fresh(share)
+    and if ending is :answered(output) and protocol.is_right_answer(output, share.assignment) {
+      is_as_given(share, output)
+    } else {
+      is_as_drawn(share)
+    }
 }
 
 // `endings` has one item for each of the series' assignments.

@@ -27,6 +27,8 @@ pub type Share {
 
 pub Share is Json
 
+pub spec fn is_fresh(share: Share) -> Bool { share.sign_off is none and share.release is none }
+
 // Whether the share is a program's answer, as the program gave it.
 pub spec fn is_as_given(share: Share, output: [u8]) -> Bool {
   share.fallback is none and protocol.says(output, share.allocation)
@@ -43,7 +45,7 @@ pub spec fn is_as_drawn(share: Share) -> Bool {
 pub fn Share.from_output(assignment: Assignment, output: [u8]) -> Share {
   claim succeeds == protocol.is_right_answer(output, assignment)
   claim if succeeds {
-    identical(result.assignment, assignment) and is_as_given(result, output)
+    identical(result.assignment, assignment) and is_as_given(result, output) and is_fresh(result)
   }
 
   Share { assignment, allocation: protocol.read_answer(output, assignment), fallback: none }
@@ -53,7 +55,7 @@ pub fn Share.at_random(assignment: Assignment, take fallback: Fallback) -> Share
   proved require assignment.is_covered()
 
   claim identical(result.assignment, assignment) and result.fallback == old fallback
-  claim is_as_drawn(result)
+  claim is_as_drawn(result) and is_fresh(result)
 
   allocation = lottery.allocate(assignment.shorts, assignment.contracts, fallback.seed)
   Share { assignment, allocation, fallback }
@@ -63,6 +65,8 @@ pub fn Share.is_unsigned_draw(self) -> Bool { @fallback is not none and @sign_of
 
 // Whether the share has a seed that gives a different allocation. This makes the draw again.
 pub fn Share.is_wrong_draw(self) -> Bool {
+  claim result == (@fallback is not none and not is_as_drawn(self))
+
   fallback = @fallback else return false
   if not @assignment.is_covered() { panic("a share's allocation fits within its shorts") }
   lottery.allocate(@assignment.shorts, @assignment.contracts, fallback.seed) != @allocation
@@ -70,6 +74,10 @@ pub fn Share.is_wrong_draw(self) -> Bool {
 
 // Returns false, and changes nothing, unless this is an unsigned draw that matches its seed.
 pub fn Share.sign(edit self, sign_off: SignOff) -> Bool {
+  claim result == can_sign(old self) and keeps_share(old self, self)
+  claim @sign_off == if result { sign_off } else { old @sign_off }
+  claim @release == old @release
+
   if not @is_unsigned_draw() or @is_wrong_draw() { return false }
   @sign_off = sign_off
   true
@@ -77,9 +85,25 @@ pub fn Share.sign(edit self, sign_off: SignOff) -> Bool {
 
 // Returns false, and changes nothing, unless the share is ready and isn't in a release yet.
 pub fn Share.put_in_release(edit self, number: ReleaseNumber) -> Bool {
+  claim result == can_release(old self) and keeps_share(old self, self)
+  claim @release == if result { number } else { old @release }
+  claim @sign_off == old @sign_off
+
   if @release is not none or @is_unsigned_draw() or @is_wrong_draw() { return false }
   @release = number
   true
+}
+
+pub spec fn can_sign(share: Share) -> Bool {
+  opaque
+  share.sign_off is none and is_as_drawn(share)
+}
+
+// A program's own allocation is ready at once, and a draw when it's signed off.
+pub spec fn can_release(share: Share) -> Bool {
+  opaque
+  share.release is none
+    and (share.fallback is none or share.sign_off is not none and is_as_drawn(share))
 }
 
 // Whether `now` is `was`, apart from a sign-off or a release that it has gained.
