@@ -2,8 +2,8 @@
 import csv
 import ./lottery { Seed }
 import ./positions { Allocation }
-import ./results { Results }
-import ./shares { Share }
+import ./results { Results, every_share }
+import ./shares { Share, is_as_drawn }
 
 // One member's part of one series. It lists only the accounts that get contracts.
 pub data Part { accounts: Allocation, seed: Seed? }
@@ -16,6 +16,34 @@ pub data WrongDraw { series: Text, member: Text }
 
 // Returns the member's parts of the release, or everyone's. It's empty if there are none.
 pub fn collect(results: Results, release: Int, only_member: Text?) -> Notice {
+  // Each part comes from that member's own share, in that series and this release.
+  claim if succeeds {
+    every (member, series), part in result {
+      results.series.get(series) is some(:finalized(finalized)) and any share in finalized.shares {
+        is_wanted(share, release, only_member)
+          and share.assignment.member == member
+          and is_part_of(part, share)
+      }
+    }
+  }
+
+  // No share is left out.
+  claim if succeeds {
+    every series, outcome in results.series {
+      if outcome is :finalized(finalized) {
+        every share in finalized.shares {
+          if is_wanted(share, release, only_member) {
+            result.has((share.assignment.member, series))
+          }
+        }
+      }
+    }
+  }
+
+  claim succeeds == every_share(results, share => {
+    not is_wanted(share, release, only_member) or share.fallback is none or is_as_drawn(share)
+  })
+
   var notice = Notice()
   results.each_share((series, share) => {
     member = share.assignment.member
@@ -28,7 +56,24 @@ pub fn collect(results: Results, release: Int, only_member: Text?) -> Notice {
   notice
 }
 
+spec fn is_wanted(share: Share, release: Int, only_member: Text?) -> Bool {
+  share.release == release and if only_member is some(member) { share.assignment.member == member }
+}
+
+spec fn is_part_of(part: Part, share: Share) -> Bool {
+  opaque
+  part.seed == share.fallback?.seed
+    and part.accounts.values().sum() == share.assignment.contracts
+    and every account, contracts in part.accounts {
+      share.assignment.shorts.has(account)
+        and contracts > 0
+        and share.allocation.get(account) == contracts
+    }
+}
+
 fn part_of(share: Share) -> Part {
+  claim is_part_of(result, share)
+
   Part {
     accounts: share.allocation.filter((_, contracts) => contracts > 0),
     seed: share.fallback?.seed,
