@@ -95,7 +95,7 @@ claim never uses files except [
   exec.start,
 ]
 
-// No program starts and nothing is written unless both files were read, and neither stops in the
+// A run starts no program and writes nothing unless both files were read, and neither stops in the
 // middle of a line.
 claim before store.lock(_) { has_whole_input() }
 claim before programs.run_all(_, _) { has_whole_input() }

@@ -221,6 +221,7 @@ fn Finalized.sign(edit self, member: Str, sign_off: SignOff) -> Int {
     if share.assignment.member == member and share.sign(sign_off) { signed += 1 }
   }
 
+  // The members are the same, so there's still one share for each.
   prove @shares.map(share => share.assignment.member)
     == (old @shares).map(share => share.assignment.member)
   signed
@@ -284,6 +285,7 @@ fn Finalized.release(edit self, number: ReleaseNumber) -> Bool {
     if share.put_in_release(number) { is_used = true }
   }
 
+  // The members are the same, so there's still one share for each.
   prove @shares.map(share => share.assignment.member)
     == (old @shares).map(share => share.assignment.member)
   is_used
