@@ -1,7 +1,7 @@
 # Notes
 
 ## Open questions about the spec
-- **What should become of a draw that doesn't match its seed?** It can't be signed off or released, and a finalized series never changes, so it waits for good unless results.json is restored from a copy.
+- **What should `--only` do with a series that isn't named and has never been run,** as when an urgent one goes first? The ticket doesn't say. Rule 5 forbids dropping it, so it's held back, and logged once, with the reason that it wasn't named. The run then exits with 1, and so does `release` until the rest have been run.
 
 ## Rules that must always hold
 1. A series is finalized only when each member's allocations are non-negative, name only that member's accounts and sum exactly to the contracts it was assigned.
@@ -15,6 +15,7 @@
 9. No allocation is in two releases, none that's ready is left out, and a release's notices never change.
 10. No draw is released without sign-off, and one that doesn't match its seed is never signed off or released.
 11. A member's notice has only its own accounts, and in each series adds up to exactly what it was assigned.
+12. With `--only`, no program is started for a series that wasn't named, and a named series comes out just as it would in a full run, apart from its fresh seeds.
 
 ## Other rules
 - A member's accounts, and its eligible shorts, are its rows for that series in the shorts file. A program that names any other account is rejected, even if it gives that account 0.
@@ -39,6 +40,9 @@
 - A run is refused if the results folder has a finalized series that the input lacks, or gives other assignments or shorts.
 - Saved results are refused as damaged if an allocation breaks rule 1 or 2, if a finalized series has no members or has one twice, if a program's allocation is signed off, if a draw is released without sign-off, or if the releases' numbers have a gap.
 - A series that was held back stays listed as held back if it's later left out of the input.
+- A series that `--only` doesn't name keeps its reasons even if the input has since been corrected, or is now wrong in another way.
+- `--only` refuses a name that's in the results or the shorts file, but not in the assignments file. It gives every such name, once.
+- Series are run, and first listed in the results, in the order of the assignments file, whichever `--only` names and in whatever order.
 - A run saves in the folder that it locked, even if that's been moved or its link now leads elsewhere, and saves nothing if it's been removed. The folder may be a link, but results.json may not.
 - Results are saved once, at the end of a run. A run that's killed outright saves nothing, so a seed in its log may never have been used.
 - Spaces around the name in `sign --by` are dropped, as they are around a series' name.
