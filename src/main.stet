@@ -14,6 +14,7 @@ import ./results {
   keeps_allocations, keeps_releases_closed, keeps_outcomes,
 }
 import ./review
+import ./selection { Selection }
 import ./settling
 import ./shares { SignOff, is_fresh }
 import ./store { Locked }
@@ -33,6 +34,7 @@ data RunOptions {
   results: cli.File,       // where to keep this batch's results
   timeout: Timeout = 30s,  // the time limit for each run of a program
   jobs: Jobs = 4,          // how many programs to run at once
+  only: List<Text>,        // run just this series, and any others that are named this way
 }
 
 data ReviewOptions {
@@ -65,6 +67,7 @@ RunOptions is cli.Cli {
   programs as "--programs FOLDER"
   results as "--results FOLDER"
   timeout as "--timeout DURATION"
+  only as "--only SERIES"
 }
 
 ReviewOptions is cli.Cli { results as "--results FOLDER" }
@@ -204,6 +207,9 @@ fn run(options: RunOptions) -> u8 {
 
 fn finalize_batch(options: RunOptions) -> u8 {
   all_series = read_batch(options.assignments.path(), options.shorts.path())
+  selected = Selection(options.only)
+  check_names(selected, all_series, options.assignments.path())
+
   path = options.results.path()
   folder = store.lock(path) catch e { fail not_locked(path, e) }
   var results = load(path, () => folder.load()) else Results.new()
@@ -220,7 +226,11 @@ fn finalize_batch(options: RunOptions) -> u8 {
     }
   }
 
-  pending = all_series.filter(series => not results.is_finalized(series.name))
+  settling.enter_all(edit results, all_series, selected)
+  pending = all_series.filter(series => {
+    selected.has(series.name) and not results.is_finalized(series.name)
+  })
+
   prove batch.has_distinct_names(pending)
   settling.settle_all(edit results, pending, run_programs(pending, options))
   prove keeps_outcomes(before, results)
@@ -236,6 +246,13 @@ fn finalize_batch(options: RunOptions) -> u8 {
   })
 
   if results.held_count() == 0 { 0 } else { needs_attention }
+}
+
+fn check_names(selected: Selection, all_series: [Series], assignments_file: Path) {
+  unknown = selected.unknown_names(all_series).map(name => "\"{name}\"")
+  if not unknown.is_empty() {
+    fail Stop { message: "{assignments_file.display()} has no series {unknown.join(" or ")}" }
+  }
 }
 
 fn sign(options: SignOptions) -> u8 {

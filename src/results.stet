@@ -160,6 +160,13 @@ fn Finalized.is_for(self, series: Series) -> Bool {
   })
 }
 
+// Lists a series as held back, unless it already has an outcome. Returns whether it was new.
+pub fn Results.enter(edit self, name: Str, reason: Str) -> Bool {
+  if @series.has(name) { return false }
+  @series[name] = :held_back(HeldBack { reasons: [reason] })
+  true
+}
+
 // A series that's being finalized. It has to end in `commit` or `hold_back`.
 pub unique type Finalization { pub readonly series: Series } must finish
 

@@ -6,7 +6,19 @@ import ./positions { Assignment }
 import ./programs { Ending, Job }
 import ./protocol
 import ./results { Finalization, Finalized, Outcome, Results, adds_only_fresh, covers }
+import ./selection { Selection }
 import ./shares { Fallback, Share, is_as_drawn, is_as_given, is_fresh }
+
+const not_named = "it hasn't been run, since --only didn't name it"
+
+// Holds back each series that has no outcome yet, so that one that isn't run isn't dropped. Those
+// that are selected will be settled, and are only entered here to keep the batch's order.
+pub fn enter_all(edit results: Results, all_series: [Series], selected: Selection) {
+  for series in all_series {
+    is_new = results.enter(series.name, not_named)
+    if is_new and not selected.has(series.name) { log_held_back(series.name, not_named) }
+  }
+}
 
 // Returns a job for each assignment, in the order that `settle_all` expects their endings.
 pub fn jobs_for(all_series: [Series]) -> List<Job> {
@@ -134,10 +146,7 @@ fn settle(edit results: Results, series: Series, endings: [Ending]) {
     for share in shares { log_fallback(series.name, share) }
     results.commit(take finalization, Finalized(Clock.now(), shares))
   } else {
-    for obstacle in obstacles {
-      logging.error("series held back", [("series", "{series.name}"), ("reason", "{obstacle}")])
-    }
-
+    for obstacle in obstacles { log_held_back(series.name, obstacle) }
     results.hold_back(take finalization, obstacles)
   }
 }
@@ -182,6 +191,10 @@ fn fall_back(assignment: Assignment, cause: Str) -> Share {
   }
 
   Share.at_random(assignment, Fallback { cause, seed: Random.below(lottery.seed_count) })
+}
+
+fn log_held_back(series: Str, reason: Str) {
+  logging.error("series held back", [("series", "{series}"), ("reason", "{reason}")])
 }
 
 fn log_fallback(series: Str, share: Share) {

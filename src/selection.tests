@@ -1,0 +1,196 @@
+// These tests give --only to the real main, on a simulated machine.
+import exec { Script }
+import io
+import server/scenarios { CommandResult, read_file, run_command, write_file }
+import ./main
+
+with scenarios
+
+const assignments = """
+  series,member,contracts,open
+  XYZ 50C,ACME,70,100
+  XYZ 45P,ACME,5,5
+  "ABC 1,200P",BIRCH,11,10
+  XYZ 40P,CEDAR,3,4
+
+  """
+
+const shorts = """
+  series,member,account,contracts
+  XYZ 50C,ACME,A1,60
+  XYZ 50C,ACME,A2,40
+  XYZ 45P,ACME,A1,5
+  "ABC 1,200P",BIRCH,B1,10
+  XYZ 40P,CEDAR,C1,4
+
+  """
+
+const finalized = `"XYZ 50C":{"status":"finalized","at":"2027-01-07T11:58:51.762149Z","shares":[`
+  + `{"assignment":{"member":"ACME","contracts":70,"shorts":{"A1":60,"A2":40}},`
+  + `"allocation":{"A1":60,"A2":10}}]}`
+
+// What a run saved from earlier versions of the two files.
+const earlier = `{"series":{`
+  + finalized
+  + `,"XYZ 45P":{"status":"held_back",`
+  + `"reasons":["ACME: it has 6 open but its customers are short 5"]},`
+  + `"ABC 1,200P":{"status":"held_back",`
+  + `"reasons":["BIRCH: it's assigned 12 but its customers are short 10"]},`
+  + `"XYZ 40P":{"status":"held_back",`
+  + `"reasons":["CEDAR: it has 9 open but its customers are short 4"]}}}`
+  + "\n"
+
+const run = "run --assignments a.csv --shorts s.csv --programs /bin --results r"
+const exceptions = "review --results r --exceptions"
+
+// Starts with no results, and no member has a program.
+fn with_batch(scene: fn()) {
+  scenarios.run(main.main, autostart: false, () => {
+    write_file("a.csv", assignments)
+    write_file("s.csv", shorts)
+    Exec.only_scripts = true
+    scene()
+  })
+}
+
+fn with_earlier_run(scene: fn()) {
+  with_batch(() => {
+    write_file("r/results.json", earlier)
+    scene()
+  })
+}
+
+fn install(member: Str, output: Str, time: Duration = 1s) {
+  Exec.register("/bin/{member}", Script { steps: [:read_to_end, :sleep(time), :stdout(output)] })
+}
+
+fn saved() -> Text { read_file("r/results.json") else panic("nothing was saved") }
+
+fn held_back(series: Str, reason: Str) -> Text {
+  "error: series held back series=\"{series}\" reason=\"{reason}\"\n"
+}
+
+fn refused(message: Str) -> CommandResult {
+  CommandResult { exit_code: 2, stderr: "allocate: {message}\n" }
+}
+
+test "only the named series get new reasons, and only they are logged" {
+  with_earlier_run(() => {
+    stdout = "1 series finalized, 3 held back\n"
+    no_program = "ACME: its program can't be started: no such file or folder"
+    expect run_command("{run} --only \"XYZ 45P\"")
+      == CommandResult { exit_code: 1, stdout, stderr: held_back("XYZ 45P", no_program) }
+
+    report = """
+      XYZ 45P: HELD BACK
+        ACME: its program can't be started: no such file or folder
+
+      ABC 1,200P: HELD BACK
+        BIRCH: it's assigned 12 but its customers are short 10
+
+      XYZ 40P: HELD BACK
+        CEDAR: it has 9 open but its customers are short 4
+
+      1 series finalized, 3 held back
+
+      """
+    expect run_command(exceptions) == CommandResult { exit_code: 1, stdout: report }
+
+    expect run_command(run + ` --only "XYZ 40P" --only "xyz 45p"`)
+      == refused(`a.csv has no series "xyz 45p"`)
+
+    // One series is named twice, and the other is already finalized.
+    stderr = held_back("ABC 1,200P", "BIRCH: it's assigned 11 but its customers are short 10")
+    expect run_command(run + ` --only " ABC 1,200P " --only "XYZ 50C" --only "ABC 1,200P"`)
+      == CommandResult { exit_code: 1, stdout, stderr }
+    expect run_command(exceptions)
+      == CommandResult { exit_code: 1, stdout: report.replace("assigned 12", "assigned 11") }
+    expect Exec.calls == [["/bin/ACME"], ["/bin/BIRCH"]]
+  })
+}
+
+test "a series that's been fixed doesn't wait for the others' programs" {
+  with_earlier_run(() => {
+    install("ACME", "A1 5\n")
+    for member in ["BIRCH", "CEDAR"] { install(member, "", time: 1h) }
+    start = Clock.monotonic()
+    expect run_command(run + ` --only "XYZ 45P"`)
+      == CommandResult { exit_code: 1, stdout: "2 series finalized, 2 held back\n" }
+    expect Clock.monotonic() - start < 2s and Exec.calls == [["/bin/ACME"]]
+    expect saved().contains(`"allocation":{"A1":5}`)
+  })
+}
+
+test "naming only a finalized series runs nothing" {
+  with_earlier_run(() => {
+    expect run_command(run + ` --only "XYZ 50C"`)
+      == CommandResult { exit_code: 1, stdout: "1 series finalized, 3 held back\n" }
+    expect saved() == earlier
+
+    write_file("a.csv", "series,member,contracts,open\nXYZ 50C,ACME,70,100\n")
+    write_file("r/results.json", `{"series":{` + finalized + "}}\n")
+    expect run_command(run + ` --only "XYZ 50C"`)
+      == CommandResult { stdout: "1 series finalized, 0 held back\n" }
+    expect Exec.calls.is_empty()
+  })
+}
+
+test "a name that isn't in the assignments file starts nothing, and creates nothing" {
+  with_batch(() => {
+    name = each("xyz 45p", "XYZ", "XYZ  45P", "ABC 1", "XYZ 45P,XYZ 40P", "ACME", "")
+    expect run_command("{run} {each("", `--only "XYZ 40P"`)} --only \" {name}\"")
+      == refused("a.csv has no series \"{name}\"")
+    expect Exec.calls.is_empty()
+    scenarios.main_host().run_function(() => { expect not io.exists("r") })
+  })
+}
+
+test "every unknown name is given once, even one that's in the results and the shorts" {
+  with_earlier_run(() => {
+    write_file("a.csv", assignments.replace("XYZ 40P,CEDAR,3,4\n", ""))
+    expect run_command(run + ` --only "XYZ 40P" --only "XYZ 45P" --only Q --only "Q "`)
+      == refused(`a.csv has no series "XYZ 40P" or "Q"`)
+    expect Exec.calls.is_empty() and saved() == earlier
+  })
+}
+
+test "the rows of a series that isn't named are still checked, and compared with the results" {
+  with_earlier_run(() => {
+    conflict = "r is another batch's: it has XYZ 50C finalized from other input"
+    (file, text, message) = each(
+      ("a.csv", assignments.replace("ACME,70", "ACME,71"), conflict),
+      ("a.csv", assignments.replace("XYZ 50C,ACME,70,100\n", ""), conflict),
+      ("s.csv", shorts.replace("C1,4", "C1,four"), "s.csv: contracts: "),
+      ("a.csv", assignments.replace("3,4", "3,"), "a.csv: open: "),
+    )
+    write_file(file, text)
+    result = run_command(run + ` --only "XYZ 45P"`)
+    expect result.exit_code == 2 and result.stdout == ""
+    expect result.stderr.starts_with("allocate: {message}")
+    expect Exec.calls.is_empty() and saved() == earlier
+  })
+}
+
+test "an urgent series can go first, and the night isn't done until the rest have been run" {
+  with_batch(() => {
+    write_file("a.csv", assignments.replace("BIRCH,11", "BIRCH,10"))
+    install("CEDAR", "C1 3\n")
+    others = ["XYZ 50C", "XYZ 45P", "ABC 1,200P"]
+    reason = "it hasn't been run, since --only didn't name it"
+    stdout = "1 series finalized, 3 held back\n"
+    stderr = others.map(series => held_back(series, reason)).join("")
+    expect run_command(run + ` --only "XYZ 40P"`) == CommandResult { exit_code: 1, stdout, stderr }
+    expect run_command(run + ` --only "XYZ 40P"`) == CommandResult { exit_code: 1, stdout }
+    expect Exec.calls == [["/bin/CEDAR"]]
+
+    report = others.map(series => "{series}: HELD BACK\n  {reason}\n\n").join("") + stdout
+    expect run_command(exceptions) == CommandResult { exit_code: 1, stdout: report }
+    released = "release 1\n  CEDAR: 1 series\ndraws waiting: 0, series held back: 3\n"
+    expect run_command("release --results r") == CommandResult { exit_code: 1, stdout: released }
+
+    for member in ["ACME", "BIRCH"] { install(member, "") }
+    rest = run_command(run)
+    expect rest.exit_code == 0 and rest.stdout == "4 series finalized, 0 held back\n"
+    expect Exec.calls[1..] == [["/bin/ACME"], ["/bin/ACME"], ["/bin/BIRCH"]]
+  })
+}
