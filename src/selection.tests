@@ -1,7 +1,8 @@
 // These tests give --only to the real main, on a simulated machine.
 import exec { Script }
 import io
-import server/scenarios { CommandResult, read_file, run_command, write_file }
+import tasks
+import server/scenarios { CommandResult, read_file, run_command, start_command, write_file }
 import ./main
 
 with scenarios
@@ -192,5 +193,121 @@ test "an urgent series can go first, and the night isn't done until the rest hav
     rest = run_command(run)
     expect rest.exit_code == 0 and rest.stdout == "4 series finalized, 0 held back\n"
     expect Exec.calls[1..] == [["/bin/ACME"], ["/bin/ACME"], ["/bin/BIRCH"]]
+  })
+}
+
+test "a signal holds back the named series, and the others keep their reasons" {
+  with_earlier_run(() => {
+    install("ACME", "A1 5\n", time: 20s)
+    process = start_command(run + ` --only "XYZ 45P"`)
+    _ = tasks.sleep(5s)
+    process.signal(:term)
+    expect process.wait_for_exit(1s) == 143
+    expect saved()
+      == earlier.replace("it has 6 open but its customers are short 5", "the run was interrupted")
+  })
+}
+
+test "two runs at once don't share a folder, even for different series" {
+  with_earlier_run(() => {
+    install("ACME", "A1 5\n")
+    install("CEDAR", "C1 3\n")
+    (first, second) = tasks.all(
+      () => run_command(run + ` --only "XYZ 45P"`),
+      () => run_command(run + ` --only "XYZ 40P"`),
+    )
+    expect [first, second].has(refused("another run is using r")) and Exec.calls.size == 1
+    expect first.stdout + second.stdout == "2 series finalized, 2 held back\n"
+  })
+}
+
+type Name = calls | puts | weekly
+type Program = answers | is_wrong | crashes | hangs | is_missing
+type Few = Int where 0 <= it <= 3
+
+// A member has one account, which is short 2, so a draw doesn't depend on its seed.
+data Row { assigned: Few, is_open_wrong: Bool, program: Program }
+
+// The input for one run, with two members in each series.
+data Attempt { rows: [[Row; 2]; 3], only: List<Name> }
+
+// Each row has a member of its own, so a program's name tells its series. A finalized series keeps
+// its assignments, or the run would be refused.
+fn set_up(rows: [[Row; 2]], round: Int, edit assigned: Map<Text, Int>, before: Map<Text, Text>) {
+  var assignment_rows = "series,member,contracts,open\n"
+  var short_rows = "series,member,account,contracts\n"
+  for i, name in Name.all {
+    for j, row in rows[i] {
+      member = "{name}{j}"
+      if not is_final(before, name) { assigned[member] = row.assigned }
+      open = if row.is_open_wrong { 3 + round } else { 2 }
+      assignment_rows.add("{name},{member},{assigned[member]},{open}\n")
+      short_rows.add("{name},{member},ann,2\n")
+      Exec.register("/round{round}/{member}", match row.program {
+        :answers => Script { steps: [:stdout("ann {assigned[member]}")] }
+        :is_wrong => Script { steps: [:stdout("eve 1")] }
+        :crashes => Script { code: 1 }
+        :hangs => Script { steps: [:sleep(1h)] }
+        :is_missing => continue
+      })
+    }
+  }
+
+  write_file("a.csv", assignment_rows)
+  write_file("s.csv", short_rows)
+}
+
+// Returns each series' part of the review.
+fn outcomes_in(folder: Str) -> Map<Text, Text> {
+  parts = run_command("review --results {folder}").stdout.split_text("\n\n").list()
+  Map.of(parts[..parts.size - 1], part => (copy part.cut(':').0, copy part))
+}
+
+fn is_final(outcomes: Map<Text, Text>, name: Name) -> Bool {
+  outcomes.get(name.name) is some(text) and text.starts_with("{name}: finalized")
+}
+
+fn without_seeds(text: Str) -> Text {
+  text.split_text("seed ").map(part => copy part.trim_chars(ascii_set("0123456789"))).join("")
+}
+
+test "a named series comes out as in a full run, and no other is run or changed" (
+  attempts: [Attempt; 3],
+) {
+  set_time_limit(120s)
+  with_batch(() => {
+    var assigned = Map<Text, Int>(), before = Map<Text, Text>()
+    for round, attempt in attempts {
+      set_up(attempt.rows, round, edit assigned, before)
+      command = "run --assignments a.csv --shorts s.csv --programs /round{round} --timeout 1s"
+      if round > 0 { write_file("full/results.json", saved()) }
+      expect run_command("{command} --results full").exit_code < 2
+
+      started = Exec.calls.size
+      only = attempt.only.map(name => " --only {name}").join("")
+      result = run_command("{command} --results r{only}")
+      (after, full) = (outcomes_in("r"), outcomes_in("full"))
+      expect after.keys() == full.keys()
+
+      var due = List<List<Text>>()
+      for name in Name.all {
+        outcome = after[name.name]
+        is_logged = result.stderr.contains("series=\"{name}\"")
+        if not is_final(before, name) and (attempt.only.is_empty() or attempt.only.has(name)) {
+          due.append([["/round{round}/{name}0"], ["/round{round}/{name}1"]])
+          expect without_seeds(outcome) == without_seeds(full[name.name])
+        } else if before.get(name.name) is some(kept) {
+          expect outcome == kept and not is_logged
+        } else {
+          expect outcome.starts_with("{name}: HELD BACK\n  it hasn't been run") and is_logged
+        }
+      }
+
+      expect Exec.calls[started..] == due
+      held = Name.all.count(name => not is_final(after, name))
+      expect result.stdout == "{3 - held} series finalized, {held} held back\n"
+      expect result.exit_code == if held == 0 { 0 } else { 1 }
+      before = after
+    }
   })
 }
