@@ -14,7 +14,7 @@ import ./results {
   keeps_allocations, keeps_releases_closed, keeps_outcomes,
 }
 import ./review
-import ./selection { Selection }
+import ./selection { Selection, is_asked_for }
 import ./settling
 import ./shares { SignOff, is_fresh }
 import ./store { Locked }
@@ -150,32 +150,60 @@ claim before Locked.save(folder, saved) {
     })
 }
 
-// Each series in the batch was either finalized before, from the same input, or is settled from the
-// endings of its own jobs.
+// A run starts no program and writes nothing unless each series that --only names is in the batch.
+claim before store.lock(_) { has_known_names() }
+claim before programs.run_all(_, _) { has_known_names() }
+
+spec fn has_known_names() -> Bool {
+  last cli.read<Command>(_, _, _, _, _) returned :run(options)
+    and last read_batch returned all_series
+    and selection.are_known(options.only, all_series)
+}
+
+// No program is run for a series that wasn't asked for.
+claim before programs.run_all(jobs, _) {
+  last cli.read<Command>(_, _, _, _, _) returned :run(options)
+    and every job in jobs { is_asked_for(options.only, job.series) }
+}
+
+// Each series in the batch was finalized before, from the same input, or is settled from the
+// endings of its own jobs, or wasn't asked for and is held back, with any reasons that it had.
 claim before Locked.save(_, saved) {
   Results.sign called
     or Results.release called
-    or (last read_batch returned all_series
+    or (last cli.read<Command>(_, _, _, _, _) returned :run(options)
+      and last read_batch returned all_series
       and last Locked.load returned loaded
       and last programs.run_all(jobs, _) returned endings
-      and is_batch_done(all_series, loaded, jobs, endings, saved))
+      and is_batch_done(all_series, options.only, loaded, jobs, endings, saved))
 }
 
 spec fn is_batch_done(
   all_series: [Series],
+  only: [Text],
   loaded: Results?,
   jobs: [Job],
   endings: [Ending],
   saved: Results,
 ) -> Bool {
-  pending = all_series.filter(series => not was_finalized(loaded, series.name))
+  pending = all_series.filter(series => {
+    is_asked_for(only, series.name) and not was_finalized(loaded, series.name)
+  })
+
   settling.are_jobs_for(jobs, pending)
     and settling.are_settled(saved, pending, endings)
     and every series in all_series {
       if was_finalized(loaded, series.name) {
         saved.series.get(series.name) is some(outcome) and is_finalized_as(outcome, series)
+      } else if not is_asked_for(only, series.name) {
+        saved.series.get(series.name) is some(:held_back(_))
+          and keeps_reasons(loaded, saved, series.name)
       }
     }
+}
+
+spec fn keeps_reasons(loaded: Results?, saved: Results, name: Str) -> Bool {
+  if loaded is some(was) and was.series.has(name) { saved.series.get(name) == was.series.get(name) }
 }
 
 spec fn was_finalized(loaded: Results?, name: Str) -> Bool {
@@ -207,8 +235,7 @@ fn run(options: RunOptions) -> u8 {
 
 fn finalize_batch(options: RunOptions) -> u8 {
   all_series = read_batch(options.assignments.path(), options.shorts.path())
-  selected = Selection(options.only)
-  check_names(selected, all_series, options.assignments.path())
+  check_names(options.only, all_series, options.assignments.path())
 
   path = options.results.path()
   folder = store.lock(path) catch e { fail not_locked(path, e) }
@@ -226,6 +253,7 @@ fn finalize_batch(options: RunOptions) -> u8 {
     }
   }
 
+  selected = Selection(options.only)
   settling.enter_all(edit results, all_series, selected)
   pending = all_series.filter(series => {
     selected.has(series.name) and not results.is_finalized(series.name)
@@ -248,8 +276,8 @@ fn finalize_batch(options: RunOptions) -> u8 {
   if results.held_count() == 0 { 0 } else { needs_attention }
 }
 
-fn check_names(selected: Selection, all_series: [Series], assignments_file: Path) {
-  unknown = selected.unknown_names(all_series).map(name => "\"{name}\"")
+fn check_names(only: [Text], all_series: [Series], assignments_file: Path) {
+  unknown = selection.unknown_names(only, all_series).map(name => "\"{name}\"")
   if not unknown.is_empty() {
     fail Stop { message: "{assignments_file.display()} has no series {unknown.join(" or ")}" }
   }

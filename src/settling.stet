@@ -14,6 +14,12 @@ const not_named = "it hasn't been run, since --only didn't name it"
 // Holds back each series that has no outcome yet, so that one that isn't run isn't dropped. Those
 // that are selected will be settled, and are only entered here to keep the batch's order.
 pub fn enter_all(edit results: Results, all_series: [Series], selected: Selection) {
+  claim every series in all_series { results.series.has(series.name) }
+  claim every name: Text {
+    identical(results.series.get(name), (old results).series.get(name))
+      or (not (old results).series.has(name) and results.series.get(name) is some(:held_back(_)))
+  }
+
   for series in all_series {
     is_new = results.enter(series.name, not_named)
     if is_new and not selected.has(series.name) { log_held_back(series.name, not_named) }
@@ -23,6 +29,9 @@ pub fn enter_all(edit results: Results, all_series: [Series], selected: Selectio
 // Returns a job for each assignment, in the order that `settle_all` expects their endings.
 pub fn jobs_for(all_series: [Series]) -> List<Job> {
   claim are_jobs_for(result, all_series)
+  claim every job in result {
+    any series in all_series { job.series == series.name }
+  }
 
   all_series.flat_map(series => {
     series.assignments.map(assignment => Job { series: series.name, assignment })
