@@ -1,6 +1,6 @@
 #!/usr/bin/env python3
 # Runs a large batch through the built program, and checks the saved results against the input.
-import collections, json, os, random, subprocess
+import collections, json, os, random, shutil, subprocess
 
 rng = random.Random(1)
 scripts = {
@@ -35,14 +35,16 @@ with open("shorts.csv", "w") as file:
         file.writelines(f"{series},{member},{account},{n}\n" for account, n in accounts.items())
 
 
-def allocate(arguments, exit_code=0):
+def allocate(arguments, exit_code=0, only=()):
     command = [os.environ["PROGRAM"], *arguments.split(), "--results", "results"]
+    command += [word for series in only for word in ["--only", series]]
     result = subprocess.run(command, capture_output=True, text=True)
     assert result.returncode == exit_code, (arguments, result.returncode, result.stderr)
     return result
 
 
-run = allocate("run --assignments assignments.csv --shorts shorts.csv --programs programs")
+run_batch = "run --assignments assignments.csv --shorts shorts.csv --programs programs"
+run = allocate(run_batch)
 assert run.stdout == "500 series finalized, 0 held back\n", run.stdout
 logged_seeds = collections.Counter(w for w in run.stderr.split() if w.startswith("seed="))
 
@@ -84,3 +86,21 @@ for number in [1, 2]:
         f"{number},{series},{member},{account},{n},{seed}\n" for member, series, account, n, seed in rows
     )
     assert allocate(f"notice --release {number}").stdout == expected, number
+
+# The batch comes out the same, apart from its draws, if one series goes first and the rest are named.
+shutil.rmtree("results")
+names = list(results["series"])
+urgent = allocate(run_batch, exit_code=1, only=names[-1:])
+assert urgent.stdout == "1 series finalized, 499 held back\n", urgent.stdout
+assert allocate(run_batch, only=reversed(names)).stdout == run.stdout
+
+with open("results/results.json") as file:
+    named = json.load(file)
+assert list(named["series"]) == names
+for series in names:
+    for full, share in zip(results["series"][series]["shares"], named["series"][series]["shares"], strict=True):
+        if "fallback" in full:
+            assert share["assignment"] == full["assignment"], series
+            assert share["fallback"]["cause"] == full["fallback"]["cause"], series
+        else:
+            assert share == full, series

@@ -194,3 +194,16 @@ expect_text stderr 'member="exits" cause="crashed with exit code 9"'
 expect_text stderr 'member="hangs" cause="timed out after 3s"'
 expect_text stderr "member=\"spoiled\" cause=\"eve isn't one of the member's accounts"
 test "$(grep -c 'random fallback' stderr)" = 3
+
+# A series that's been fixed is retried without the programs of 40 others, which would all hang.
+new_batch ../only
+member fixed "$answer"
+for n in $(seq 40); do member "blocked$n" ': > started; exec sleep 600'; done
+chmod -x programs/*
+expect_exit 1 run_batch
+chmod +x programs/*
+expect_exit 1 "$PROGRAM" run --assignments assignments.csv --shorts shorts.csv --programs programs \
+  --results results --only S-fixed
+expect_text stdout '1 series finalized, 40 held back'
+diff /dev/null stderr
+test ! -e started
