@@ -34,7 +34,7 @@ data RunOptions {
   results: cli.File,       // where to keep this batch's results
   timeout: Timeout = 30s,  // the time limit for each run of a program
   jobs: Jobs = 4,          // how many programs to run at once
-  only: List<Text>,        // run just this series, and any others that are named this way
+  only: List<Text>,        // run only this series' programs
 }
 
 data ReviewOptions {
