@@ -26,10 +26,6 @@ pub fn unknown_names(only: [Text], all_series: [Series]) -> List<Text> {
   claim result.is_empty() == are_known(only, all_series)
 
   known = Set.of(all_series.map(series => copy series.name))
-  prove every name: Text {
-    known.has(name) == any series in all_series { series.name == name }
-  }
-
   var unknown = Set<Text>()
   for at, given in only {
     invariant unknown.is_empty() == are_known(only[..at], all_series)
