@@ -57,3 +57,44 @@ README.md or NOTES.md names each of these. I tried them, and each could hurt som
 5. **An earlier copy of results.json reuses a release's number.** After I put one back, a second release 1 had the first's allocation again, and another member's too. Contracts that I moved between accounts in a program's allocation also passed `review`.
 6. **A program can read every member's shorts,** since it isn't sandboxed. Mine printed the shorts file.
 7. **An unnamed series that has never been run is held back** by `--only`, which is NOTES.md's open question. On 20,000 series that's 19,999 errors in the log, among which a real one is hard to see.
+
+## 2027-01-07, again, at 31dc3c8
+
+The code is the same as above, so those two bugs are still open. I read it, and tried what that review doesn't list:
+- Programs that signal their own group or parent, use the terminal, leave their input unread, read it a byte at a time, or run a batch of their own. 1,050 hung with a right answer in hand, and all were timed out. Large answers survived beside 24 floods.
+- Suspending the whole job while programs are starting, by four signals and for up to two minutes.
+- A runner with few open files, blocked signals or no variables, and one whose file was replaced during a run.
+- Names with shell characters, odd paths to the folders, input from pipes, closed streams, repeated options, and numbers up to 2^63 - 1.
+- 100 `release`s that were killed at different moments, each beside a `review`.
+- Every command on results with 200,000 series, 20,000 members in a series, 1.5 million shorts, or a million in one allocation. None took 2 s.
+
+I found one bug. It's rare, and finalizes nothing wrongly.
+
+### Bug 3: a run that's stopped and continued can hang for good
+
+It takes SIGSTOP to the run's process group, as from `kill -STOP %1`, while programs are being started. One stop of 0.2 s did it in 1 run of 60. To see it every time, stop the run repeatedly, in bash:
+
+    { echo series,member,contracts; seq -f S%g,ACME,1 3000; } > a.csv
+    { echo series,member,account,contracts; seq -f S%g,ACME,a,2 3000; } > s.csv
+    set -m
+    tmp/main run --assignments a.csv --shorts s.csv --programs example/programs \
+      --results results --timeout 2s &
+    sh -c "for i in \$(seq 1000); do
+      kill -STOP -$! || break; sleep 0.002; kill -CONT -$!; sleep 0.002; done"
+
+**Right answer:** `3000 series finalized, 0 held back`, within seconds. README.md and NOTES.md allow for a runner that's suspended, and that's the answer with Ctrl-Z's signal, or with SIGSTOP to the runner alone.
+
+**What it did,** five times out of five: it hung after it was continued. I watched the run that had a single stop for 100 s, at `--timeout 2s`. It logged nothing, and kept the folder locked. SIGTERM neither ended it nor made it save, though README.md says that it does both. A Ctrl-C after that ended it with nothing saved, so every answer so far was lost. It also left a stopped process behind.
+
+### More for the owner to decide
+
+I tried each of these, and each could hurt someone.
+
+8. **One misspelled row can block the rest of the night, even with `open`.** Two members were assigned in `XYZ 45P`, and one's row said `XYZ 45p`. `XYZ 45P` was finalized with just the other member, and `XYZ 45p` was held back. I fixed the cause and ran again, as README.md says, and the corrected file was refused as another batch's. So was `--only` for an unrelated series. This is worse than 1 above, since that member's contracts can't be allocated under the right name in that folder. Should a series wait if another's assignment has no shorts at all, or should a member be able to join a finalized series?
+9. **The clearing house's own fault can cost every member its answer.** With a short PATH, as under cron, right programs that start `#!/usr/bin/env` and name an interpreter outside it all crashed with 127. Each got a draw, the run exited with 0, and a retry with the right PATH changed nothing. A shutdown that reached the programs a second before the runner did the same. NOTES.md has both rules. Should a run finalize when every program has failed?
+10. **`release` can say that the night is done when a member is missing.** After I removed one of a series' two members from results.json, `review` and `release` both exited with 0. README.md says that only another `run` notices.
+
+### Noticed, and not counted as bugs
+
+- After Ctrl-Z for about half a minute or more, 17 busy runs of 100 held a series back, with `its program can't be started: it's busy`. Nothing was wrong with the program, and a retry finalized it.
+- `--only` can be repeated, but a repeated `--member` silently means the last one. `sign --member G --member H` signed off only H's draw, said so, and exited with 0.
