@@ -1,13 +1,13 @@
 #!/usr/bin/env python3
 # Stalls the built program while it runs right programs, and checks that each keeps its answer.
-import json, os, signal, subprocess, tempfile, time
+import json, os, random, signal, subprocess, tempfile, time
 from concurrent.futures import ThreadPoolExecutor
 
 
 class Run:
     """A run in a folder of its own, with a series for each (member, script, number of accounts).
 
-    Each account is short 2, and the right answer gives it 1. Members named CRASH... fill the log.
+    Each account is short 2, and the right answer gives it 1. The member CRASH fills the log.
     """
 
     def __init__(self, members, options):
@@ -18,7 +18,7 @@ class Run:
         for series, (member, script, size) in enumerate(members):
             assignments += f"S{series},{member},{size}\n"
             shorts += "".join(f"S{series},{member},{account},2\n" for account in accounts(size))
-            self.write(f"programs/{member}", f"#!/bin/bash\n{script}\n")
+            self.write(f"programs/{member}", f"#!/bin/bash\n: > started-{member}\n{script}\n")
             os.chmod(f"{self.folder}/programs/{member}", 0o755)
         self.write("a.csv", assignments)
         self.write("s.csv", shorts)
@@ -36,9 +36,11 @@ class Run:
             process_group=0,
         )
 
-    def wait_for_file(self, name):
-        while not os.path.exists(f"{self.folder}/{name}") and self.process.poll() is None:
-            time.sleep(0.01)
+    def wait_for_members(self):
+        for member, _, _ in self.members:
+            while not os.path.exists(f"{self.folder}/started-{member}"):
+                assert self.process.poll() is None, f"{member} wasn't started"
+                time.sleep(0.01)
 
     def suspend(self, seconds):
         self.process.send_signal(signal.SIGSTOP)
@@ -52,7 +54,7 @@ class Run:
             outcomes = json.load(file)["series"].values()
         for (member, _, size), outcome in zip(self.members, outcomes, strict=True):
             [share] = outcome["shares"]
-            if not member.startswith("CRASH"):
+            if member != "CRASH":
                 assert "fallback" not in share, f"{member}: {share['fallback']['cause']}"
                 assert share["allocation"] == dict.fromkeys(accounts(size), 1), member
 
@@ -62,18 +64,55 @@ def accounts(size):
 
 
 ANSWER = """awk '$1 == "short" { print $2, 1 }'"""
-BIG = ("BIG", f'exec > >(tee answers); a=$({ANSWER}); : > started; sleep 1; echo "$a"', 6000)
+BIG = ("BIG", f'exec > >(tee answers); a=$({ANSWER}); sleep 1; echo "$a"', 6000)
 CRASHES = [("CRASH", "printf %0500d 0 >&2; exit 1", 1)] * 200
 
 
+# Ways for a right program to read its input and print its answer. {pause} is its thinking time.
+SHAPES = [
+    "{pause}; {answer}",
+    "exec > >(tee /dev/stderr); a=$({answer}); {pause}; echo \"$a\"",
+    "exec > >(tac); {answer}; {pause}",
+    "a=$({answer}); {pause}; setsid cat <<< \"$a\" &",
+    "{pause}; {answer} <&0 &",
+    "sleep 600 & exec > >(cat); {pause}; {answer}",
+]
+
+
+def draw_members(rng):
+    def member(number, shape):
+        script = shape.format(answer=ANSWER, pause=f"sleep {rng.uniform(0.5, 1.5):.2f}")
+        return (f"M{number}", script, rng.randint(1, 40_000))
+
+    return [member(number, shape) for number, shape in enumerate(SHAPES)]
+
+
 def suspend_once(run):
-    run.wait_for_file("started")
-    time.sleep(0.5)
+    run.wait_for_members()
+    time.sleep(0.3)
     run.suspend(3)
 
 
 def leave_log_unread(run):
     time.sleep(5)
+
+
+# The runner spends nearly all of six seconds in stalls of this length.
+def suspend_often(seconds):
+    def hold_up(run):
+        run.wait_for_members()
+        for _ in range(round(6 / seconds)):
+            run.suspend(seconds)
+            time.sleep(0.001)
+
+    hold_up.__name__ = f"suspend_often({seconds})"
+    return hold_up
+
+
+def read_log_slowly(run):
+    for _ in range(40):
+        time.sleep(0.15)
+        os.read(run.process.stderr.fileno(), 4096)
 
 
 def stall(case):
@@ -93,6 +132,11 @@ cases = [
     (Run([BIG] + CRASHES, ""), leave_log_unread),
 ]
 
-with ThreadPoolExecutor(len(cases)) as pool:
+rng = random.Random(1)
+often = [suspend_often(seconds) for seconds in [0.06, 0.19, 1.5, 6]]
+for hold_up in [suspend_once, leave_log_unread, read_log_slowly, *often]:
+    cases.append((Run(draw_members(rng) + CRASHES, "--timeout 4s --jobs 8"), hold_up))
+
+with ThreadPoolExecutor(3) as pool:
     failures = [failure for failure in pool.map(stall, cases) if failure]
 assert not failures, "\n".join(failures)
