@@ -7,7 +7,7 @@
 1. A series is finalized only when each member's allocations are non-negative, name only that member's accounts and sum exactly to the contracts it was assigned.
 2. No customer is allocated more than their open short position, whether by a draw or by the member's own program.
 3. A random allocation always sums to the assignment, and the same seed gives the same result, in every later release too.
-4. A program that times out, crashes or fails the checks gets a random allocation, with its seed recorded. A program that answers correctly keeps its answer.
+4. A program that times out, crashes or fails the checks gets a random allocation, with its seed recorded. A program that answers correctly keeps its answer, however the runner is stalled.
 5. Every series in a batch ends up finalized or held back. None is dropped.
 6. A finalized series never changes, except that its allocations are signed off and released. Neither of those is ever undone or replaced.
 7. Input that stops in the middle of a line never finalizes anything.
@@ -28,8 +28,8 @@
 - A run carries on if its log can't be written, and may exit with 0. Each seed and its cause are still in the results.
 - A program's output may have blank lines and extra spaces. It's rejected if it names an account twice, or is longer than 64 KiB plus 256 bytes and the name for each account.
 - A program that prints a right answer and then hangs or exits with an error has still failed.
-- Time in which the runner is stalled, as when it's suspended or nobody is reading its log, doesn't count against a program's limit, beyond 200 ms for each stall.
-- A program gets no arguments, and none of the runner's variables but PATH. Any process that it starts is killed a second after it ends, or at its time limit if that's sooner. What such a process prints until then is part of the answer.
+- Time in which the runner is stalled, as when it's suspended or nobody is reading its log, doesn't count against a program's limit or its helpers' second. Up to 20 ms of a suspension may go unnoticed, so a program gets 20 ms back each time that the runner finds 32 KiB or more of its output waiting.
+- A program gets no arguments, and none of the runner's variables but PATH. Any process that it starts is killed a second after it ends, plus up to 100 ms, or at its time limit if that's sooner. What such a process prints until then is part of the answer.
 - Copies of one member's program may run at the same time, for different series.
 - A shutdown may signal the programs before the runner, so a run waits half a second before it believes how a program ended. A program that's killed longer before the runner than that has crashed.
 - Every program of a series is run even if the series is then held back, and is run again when the series is retried. Its first answer isn't kept.

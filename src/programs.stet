@@ -5,6 +5,7 @@ import children { Children }
 import exec
 import logging
 import tasks
+import unix
 import ./positions { Assignment }
 import ./protocol
 
@@ -26,7 +27,16 @@ const error_bytes = 500
 const helper_time = 1s
 
 // The loop comes round at least this often, unless the runner is stalled.
-const longest_wait = 100ms
+const longest_wait = 10ms
+
+// The most of one stall that can pass for the programs' own time.
+const unnoticed_stall = longest_wait * 2
+
+// A read of this much may have found the pipe full, and its writer waiting.
+const backlog_bytes = 32_768
+
+// How often to look for programs that have ended and left helpers, since there's no event for that.
+const look_every = 100ms
 
 // Measures the time that the runner has spent attending to its programs. It leaves out a stall, as
 // when the runner is suspended or nobody reads its log, which a member mustn't be timed out for.
@@ -34,9 +44,12 @@ type Stopwatch { elapsed: Duration = 0s, updated_at: MonotonicTime }
 
 fn Stopwatch.update(edit self) {
   now = Clock.monotonic()
-  @elapsed += min(now - @updated_at, longest_wait * 2)
+  @elapsed += min(now - @updated_at, unnoticed_stall)
   @updated_at = now
 }
+
+// Leaves out all of the time since the last update.
+fn Stopwatch.skip(edit self) { @updated_at = Clock.monotonic() }
 
 // What a running program has written so far.
 type Written { room: Int, output: List<u8> = [], errors: List<u8> = [], is_too_long: Bool = false }
@@ -51,9 +64,11 @@ type Runner {
   jobs: [Job],
   options: Options,
   stopwatch: Stopwatch,
-  processes: Children<Int>,  // These and the two maps are keyed by the job's index.
+  processes: Children<Int>,  // These and the next three are keyed by the job's index.
   running: Map<Int, Written> = Map(),
   deadlines: Map<Int, Duration> = Map(),  // by the stopwatch, for those that still have time
+  outlasted: Set<Int> = Set(),            // those that have ended, while their helpers haven't
+  next_look: Duration = 0s,
   unconfirmed: Deque<Unconfirmed> = Deque(),
   endings: List<Ending>,
 }
@@ -100,7 +115,7 @@ fn Runner.start(edit self, index: Int) {
     input: :pipe,
     output: :pipe,
     error: :pipe,
-    group: :tree(helper_time),
+    group: :tree(forever),  // The tree would time the helpers by the wall clock, stalls and all.
     settings: [exec.unset("*")],
     input_permit: exec.any_input(),
   }
@@ -126,28 +141,59 @@ fn Runner.wait(edit self, at_most: Duration) {
   tasks.limit_waits(max(limit, 0s), () => @processes.wait())
 
   @stopwatch.update()
+  if @next_look <= @stopwatch.elapsed { @limit_helpers() }
   for index in @deadlines.keys().filter(index => @deadlines[index] <= @stopwatch.elapsed) {
     @deadlines.swap_remove(index)
     @processes.set_time_limit(index, 0s)
   }
 }
 
-fn Runner.handle_events(edit self) {
-  while @processes.next() is some(event) {
-    match event {
-      :output(index, bytes) => if not @running[index].add_output(bytes) { @processes.stop(index) }
-      :error(index, bytes) => @running[index].add_errors(bytes)
-      :writable(_) => {}
-      :exited(index, exit) => @finish(index, own_status(exit))
+// Starts the helpers' time for each program that has ended since the last look.
+fn Runner.limit_helpers(edit self) {
+  @next_look = @stopwatch.elapsed + look_every
+  for index in @deadlines.keys() {
+    if not @outlasted.has(index) and @processes.child(index) is some(child) and has_ended(child) {
+      @outlasted.add(index)
+      @deadlines[index] = min(@deadlines[index], @stopwatch.elapsed + helper_time)
     }
   }
 }
 
-// A program that exited in time hasn't timed out, even if the limit came while its helpers ran on.
-// It can't have exited in answer to the timeout, which kills it without warning.
-fn own_status(exit: exec.RunResult) -> exec.ExitStatus {
-  if exit.status is :timed_out and exit.stop_result is some(:exited(code)) { return :exited(code) }
-  exit.status
+// A tree doesn't end until its helpers have, so this asks about the program's own process.
+fn has_ended(child: exec.ChildId) -> Bool {
+  pid = Exec.pid(child)
+  pid > 0 and Machine.process(pid) is :failed(:missing)
+}
+
+fn Runner.handle_events(edit self) {
+  while @processes.next() is some(event) {
+    match event {
+      :output(index, bytes) => @take_output(index, bytes)
+      :error(index, bytes) => @running[index].add_errors(bytes)
+      :writable(_) => {}
+      :exited(index, exit) => @finish(index, own_status(exit, @outlasted.swap_remove(index)))
+    }
+  }
+}
+
+fn Runner.take_output(edit self, index: Int, bytes: [u8]) {
+  if not @running[index].add_output(bytes) { @processes.stop(index) }
+
+  // A long answer may meet a stall at every read, and those would add up. The limit on output
+  // bounds what a program can gain by this.
+  if bytes.size >= backlog_bytes and edit @deadlines.get(index) is some(deadline) {
+    deadline += unnoticed_stall
+  }
+}
+
+// A program that ended in time hasn't timed out, even if its helpers were then killed. It can't
+// have exited in answer to the timeout, which kills it without warning.
+fn own_status(exit: exec.RunResult, was_outlasted: Bool) -> exec.ExitStatus {
+  match (exit.status, exit.stop_result) {
+    (:timed_out, some(:exited(code))) => :exited(code)
+    (:timed_out, some(:killed(signal))) if was_outlasted => :killed(signal)
+    else => exit.status
+  }
 }
 
 // Returns false if the output is now too long.
@@ -178,6 +224,7 @@ fn Runner.finish(edit self, index: Int, status: exec.ExitStatus) {
       ("cause", "{cause}"),
       ("stderr", "{written.errors.utf8_lossy().trim()}"),
     ])
+    @stopwatch.skip()  // The log may have had to wait for its reader.
   }
 
   @unconfirmed.push_back(Unconfirmed {

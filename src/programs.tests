@@ -1,10 +1,16 @@
 import exec { FakeExec, FakeStreams, Script, Scripts }
 import system { FakeLog }
+import unix { FakeMachine, ProcessInfo, first_child_pid }
 import ./samples { assignment_of }
 
 with Exec, Scripts = FakeExec.new(), Net = FakeStreams.new(), Log = FakeLog.new()
+with Machine = FakeMachine.new()
 
 fn run(members: [Str], max_running: Int = 8) -> List<Ending> {
+  for n, member in members {
+    Machine.processes[first_child_pid + n] = ProcessInfo { name: member, parent: 1, memory: none }
+  }
+
   jobs = members.map(member => Job { series: "A", assignment: assignment_of(7, member) })
   run_all(jobs, Options { folder: "/bin", max_running, timeout: 30s })
 }
@@ -40,6 +46,30 @@ test "a program that's too slow is killed and logged, even if it has answered" {
   expect Exec.signals.has(:kill)
   expect Log.lines
     == [`warn: program failed series="A" member="M1" cause="timed out after 30s" stderr="thinking"`]
+}
+
+// Once the machine no longer has the program's own process, the rest of its script is a helper's.
+test "a helper has a second from its program's end, but no time beyond the limit" {
+  (ends_at, killed_at) = each((50ms, 1050ms), (10s, 11s), (29.5s, 30s))
+  Exec.register("/bin/M1", Script { steps: [:sleep(1h)] })
+  _ = tasks.all(
+    () => run(["M1"]),
+    () => {
+      _ = tasks.sleep(ends_at)
+      Machine.process.answer_next(:failed(:missing))
+      _ = tasks.sleep(killed_at - ends_at - 1ms)
+      expect Exec.signals.is_empty()
+      _ = tasks.sleep(110ms)
+      expect Exec.signals.has(:kill)
+    },
+  )
+}
+
+test "a program gets 20 ms back each time that it fills its pipe, and none for a trickle" {
+  (size, ending) =
+    each((40_000, answered("x".repeat(40_000))), (1000, :failed("timed out after 30s")))
+  Exec.register("/bin/M1", Script { steps: [:stdout("x".repeat(size)), :sleep(30s + 15ms)] })
+  expect run(["M1"]) == [ending]
 }
 
 test "a program that crashes has failed, even if it has answered" {

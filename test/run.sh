@@ -186,14 +186,16 @@ member tardy "sleep 600 & sleep 2.2; $answer"
 
 # Nor does a helper make up for a program's failure.
 member exits "sleep 600 & sleep 2.2; $answer; exit 9"
+member killed "sleep 600 & $answer; kill -KILL \$\$"
 member hangs "trap 'exit 0' TERM; $answer; sleep 600 & wait"
 member spoiled "$answer; (sleep 0.05; echo eve 1) &"
 
 expect_exit 0 run_batch
 expect_text stderr 'member="exits" cause="crashed with exit code 9"'
+expect_text stderr 'member="killed" cause="crashed with signal 9"'
 expect_text stderr 'member="hangs" cause="timed out after 3s"'
 expect_text stderr "member=\"spoiled\" cause=\"eve isn't one of the member's accounts"
-test "$(grep -c 'random fallback' stderr)" = 3
+test "$(grep -c 'random fallback' stderr)" = 4
 
 # A series that's been fixed is retried without the programs of 40 others, which would all hang.
 new_batch ../only

@@ -98,12 +98,12 @@ def leave_log_unread(run):
 
 
 # The runner spends nearly all of six seconds in stalls of this length.
-def suspend_often(seconds):
+def suspend_often(seconds, gap=0.001):
     def hold_up(run):
         run.wait_for_members()
         for _ in range(round(6 / seconds)):
             run.suspend(seconds)
-            time.sleep(0.001)
+            time.sleep(gap)
 
     hold_up.__name__ = f"suspend_often({seconds})"
     return hold_up
@@ -136,6 +136,10 @@ rng = random.Random(1)
 often = [suspend_often(seconds) for seconds in [0.06, 0.19, 1.5, 6]]
 for hold_up in [suspend_once, leave_log_unread, read_log_slowly, *often]:
     cases.append((Run(draw_members(rng) + CRASHES, "--timeout 4s --jobs 8"), hold_up))
+
+# A helper has 7 MB to pass on, and the runner can only read a few times between stalls.
+huge = ("HUGE", f'a=$({ANSWER}); cat <<< "$a" &', 450_000)
+cases.append((Run([huge], ""), suspend_often(0.025, gap=0.00005)))
 
 with ThreadPoolExecutor(3) as pool:
     failures = [failure for failure in pool.map(stall, cases) if failure]
