@@ -154,6 +154,13 @@ test "a program that can't be started isn't blamed" {
   ]
 }
 
+// A start has 30 seconds by the wall clock, and this is how it ends if a stall uses them up.
+test "a program keeps its answer if the runner is stalled while starting it" {
+  Exec.register("/bin/M1", Script { steps: [:stdout("ok")] })
+  Exec.spawn.answer_next(:timed_out)
+  expect run(["M1"]) == [answered("ok")]
+}
+
 test "a cancel keeps the answers so far, and blames nobody" {
   Exec.register("/bin/M1", Script { steps: [:sleep(10s), :stdout("ok")] })
   endings = tasks.cancel_when(() => run(["M1", "M1", "M1"], 1), () => { _ = tasks.sleep(15s) })
