@@ -103,12 +103,18 @@ type Behavior = answers | crashes | hangs | floods | is_missing
 type Seconds = Int where 0 <= it < 30
 type Plan = List<(Behavior, Seconds)> where it.size <= 8
 type MaxRunning = Int where 1 <= it <= 4
+type StalledStarts = Int where 0 <= it <= 2
 
 // The proofs take it from here: they trust that each ending is its own job's.
 test "each job gets its own program's ending, in whatever order they end" (
   plan: Plan,
   max_running: MaxRunning,
+  stalled_starts: StalledStarts,
 ) {
+  if not plan.is_empty() {
+    for _ in 0..stalled_starts { Exec.spawn.answer_next(:timed_out) }
+  }
+
   members = List.filled_by(plan.size, index => "M{index}")
   var expected = List<Ending>()
   for index, (behavior, seconds) in plan {
