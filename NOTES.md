@@ -29,6 +29,7 @@
 - A program's output may have blank lines and extra spaces. It's rejected if it names an account twice, or is longer than 64 KiB plus 256 bytes and the name for each account.
 - A program that prints a right answer and then hangs or exits with an error has still failed.
 - Time in which the runner is stalled, as when it's suspended or nobody is reading its log, doesn't count against a program's limit or its helpers' second. Up to 20 ms of a suspension may go unnoticed, so a program gets 20 ms back each time that the runner finds 32 KiB or more of its output waiting.
+- A start that's refused as busy, or takes over 30 seconds as it can in a stall, is tried three times in all before its series is held back.
 - A program gets no arguments, and none of the runner's variables but PATH. Any process that it starts is killed a second after it ends, plus up to 100 ms, or at its time limit if that's sooner. What such a process prints until then is part of the answer.
 - Copies of one member's program may run at the same time, for different series.
 - A shutdown may signal the programs before the runner, so a run waits half a second before it believes how a program ended. A program that's killed longer before the runner than that has crashed.

@@ -35,6 +35,9 @@ const unnoticed_stall = longest_wait * 2
 // A read of this much may have found the pipe full, and its writer waiting.
 const backlog_bytes = 32_768
 
+// How many more times to try a start that's busy, before the cause is taken to be lasting.
+const start_retries = 2
+
 // How often to look for programs that have ended and left helpers, since there's no event for that.
 const look_every = 100ms
 
@@ -111,18 +114,7 @@ fn Runner.is_busy(self) -> Bool { not @running.is_empty() or not @unconfirmed.is
 
 fn Runner.start(edit self, index: Int) {
   job = @jobs[index]
-  start_options = exec.Start {
-    input: :pipe,
-    output: :pipe,
-    error: :pipe,
-    group: :tree(forever),  // The tree would time the helpers by the wall clock, stalls and all.
-    settings: [exec.unset("*")],
-    input_permit: exec.any_input(),
-  }
-
-  // The operator chose the folder and what's in it, and a program there may be a link.
-  program: Path = "{@options.folder}/{job.assignment.member}"
-  started = exec.start("{program.any_links()}", start_options)
+  started = start_program(@command_for(index))
   if not @processes.add(index, started) { panic("each job is started once") }
 
   @stopwatch.update()
@@ -132,6 +124,32 @@ fn Runner.start(edit self, index: Int) {
   // This is refused only if the program didn't start, which is reported as its exit.
   _ = @processes.send(index, protocol.write_request(job.series, job.assignment))
   @processes.close(index)
+}
+
+fn Runner.command_for(self, index: Int) -> Command {
+  // The operator chose the folder and what's in it, and a program there may be a link.
+  program: Path = "{@options.folder}/{@jobs[index].assignment.member}"
+  "{program.any_links()}"
+}
+
+fn start_program(command: Command) -> exec.StartResult {
+  start_options = exec.Start {
+    input: :pipe,
+    output: :pipe,
+    error: :pipe,
+    group: :tree(forever),  // The tree would time the helpers by the wall clock, stalls and all.
+    settings: [exec.unset("*")],
+    input_permit: exec.any_input(),
+  }
+
+  // A start is given up as busy after 30 seconds by the wall clock, which a stall can use up. The
+  // program is then killed before it has had any input.
+  var started = exec.start(command, start_options)
+  for _ in 0..start_retries {
+    if started is :failed(:busy) { started = exec.start(command, start_options) }
+  }
+
+  started
 }
 
 // Feeds and reads the programs until there's an event, and times out those whose time is up.

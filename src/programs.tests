@@ -167,6 +167,12 @@ test "a program keeps its answer if the runner is stalled while starting it" {
   expect run(["M1"]) == [answered("ok")]
 }
 
+test "a start that's busy three times isn't tried again" {
+  Exec.register("/bin/M1", Script { steps: [:stdout("ok")] })
+  for _ in 0..3 { Exec.spawn.answer_next(:timed_out) }
+  expect run(["M1"]) == [:incomplete("its program can't be started: it's busy")]
+}
+
 test "a cancel keeps the answers so far, and blames nobody" {
   Exec.register("/bin/M1", Script { steps: [:sleep(10s), :stdout("ok")] })
   endings = tasks.cancel_when(() => run(["M1", "M1", "M1"], 1), () => { _ = tasks.sleep(15s) })
