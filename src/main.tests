@@ -190,6 +190,75 @@ test "a series with a misspelled short isn't finalized until that's corrected" {
   })
 }
 
+const two_members = """
+  series,member,account,contracts
+  XYZ 45P,ACME,A1,6
+  XYZ 45P,BIRCH,B1,4
+  XYZ 50C,ACME,A1,9
+  XYZ 55C,BIRCH,B1,0
+
+  """
+
+fn refused_as_lacking(names: [Text]) -> CommandResult {
+  listed = names.map(name => "\"{name}\"").join(" or ")
+  stderr = "allocate: s.csv has no series {listed}, in which a.csv assigns contracts\n"
+  CommandResult { exit_code: 2, stderr }
+}
+
+test "a misspelled series stops the run, and the corrected file is then accepted" {
+  with_batch(() => {
+    Exec.only_scripts = true
+    misspelled = """
+      series,member,contracts,open
+      XYZ 45P,ACME,5,6
+      XYZ 45p,BIRCH,3,4
+      XYZ 50C,BIRCH,2,2
+      XYZ 55C,BIRCH,1,0
+      XYZ 40P,BIRCH,0,0
+
+      """
+    install("ACME", "A1 5\n")
+    write_file("a.csv", misspelled)
+    write_file("s.csv", two_members)
+    expect run_command(run_batch) == refused_as_lacking(["XYZ 45p"])
+    expect Exec.calls.is_empty()
+    scenarios.main_host().run_function(() => { expect not io.exists("out") })
+
+    write_file("a.csv", misspelled.replace("45p", "45P"))
+    expect run_command(run_batch).exit_code == 1
+    stdout = """
+      XYZ 45P: HELD BACK
+        BIRCH: its program can't be started: no such file or folder
+
+      XYZ 50C: HELD BACK
+        BIRCH: it has 2 open but its customers are short 0
+
+      XYZ 55C: HELD BACK
+        BIRCH: it's assigned 1 but its customers are short 0
+
+      XYZ 40P: HELD BACK
+        BIRCH: its program can't be started: no such file or folder
+
+      0 series finalized, 4 held back
+
+      """
+    expect run_command(run_review) == CommandResult { exit_code: 1, stdout }
+  })
+}
+
+test "every misspelled series is named, whatever --only names" {
+  with_batch(() => {
+    Exec.only_scripts = true
+    write_file(
+      "a.csv",
+      "series,member,contracts\nXYZ 45P,ACME,5\nXYZ 54P,BIRCH,3\nXZY 50C,ACME,1\n",
+    )
+    write_file("s.csv", two_members)
+    expect run_command("{run_batch} --only \"{each("XYZ 45P", "XYZ 54P", "unknown")}\"")
+      == refused_as_lacking(["XYZ 54P", "XZY 50C"])
+  })
+}
+
 type Few = Int where 0 <= it <= 5
 
 // What becomes of a short's row on its way to the runner.
