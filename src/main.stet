@@ -109,6 +109,20 @@ spec fn has_whole_input() -> Bool {
   }
 }
 
+// Nor does it unless the shorts file has a row for each series in which contracts are assigned.
+claim before store.lock(_) { has_every_assigned_series() }
+claim before programs.run_all(_, _) { has_every_assigned_series() }
+
+spec fn has_every_assigned_series() -> Bool {
+  last batch.read_shorts(_) returned shorts
+    and last read_batch returned all_series
+    and every series in all_series {
+      every assignment in series.assignments {
+        assignment.contracts == 0 or any key in shorts.keys() { key.0 == series.name }
+      }
+    }
+}
+
 // What's saved has every series, allocation, sign-off and release that was saved before.
 claim before Locked.save(folder, saved) {
   last Locked.load(folder) returned loaded

@@ -261,6 +261,43 @@ test "every misspelled series is named, whatever --only names" {
 
 type Few = Int where 0 <= it <= 5
 
+type Spelling = calls | cals | puts | weekly
+data Listing { series: Spelling, is_m1: Bool, contracts: Few }
+
+fn rows_of(listings: [Listing], account: Str) -> Text {
+  rows = Map.of(listings, row => ("{row.series},M{if row.is_m1 { 1 } else { 2 }}", row.contracts))
+  rows.map((names, contracts) => "{names},{account}{contracts}\n").join("")
+}
+
+test "a run is refused exactly if it assigns contracts in a series with no short's row" (
+  assigned: List<Listing>,
+  short: List<Listing>,
+  only: Spelling?,
+) {
+  with_batch(() => {
+    rows = rows_of(assigned, "")
+    write_file("a.csv", "series,member,contracts\n{rows}")
+    write_file("s.csv", "series,member,account,contracts\n{rows_of(short, "ann,")}")
+    lacking = Spelling.all.filter(series => {
+      rows.lines().any(row => row.starts_with(series.name) and not row.ends_with(",0"))
+        and not short.any(row => row.series == series)
+    })
+
+    run = run_command("{run_batch} {only.map(series => "--only {series}") else ""}")
+    if lacking.is_empty() {
+      is_known = only is none or assigned.any(row => row.series == only)
+      expect (run.exit_code < 2) == is_known
+      return
+    }
+
+    expect run.exit_code == 2 and run.stdout == "" and Exec.calls.is_empty()
+    scenarios.main_host().run_function(() => { expect not io.exists("out") })
+    for series in Spelling.all {
+      expect run.stderr.count("\"{series}\"") == if lacking.has(series) { 1 } else { 0 }
+    }
+  })
+}
+
 // What becomes of a short's row on its way to the runner.
 type Damage = intact | lost | series_misspelled | member_misspelled | resized(Few)
 
