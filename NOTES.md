@@ -16,6 +16,7 @@
 10. No draw is released without sign-off, and one that doesn't match its seed is never signed off or released.
 11. A member's notice has only its own accounts, and in each series adds up to exactly what it was assigned.
 12. With `--only`, no program is started for a series that wasn't named, and a named series comes out just as it would in a full run, apart from its fresh seeds.
+13. A batch that assigns contracts in a series that the shorts file lacks never finalizes anything.
 
 ## Other rules
 - A member's accounts, and its eligible shorts, are its rows for that series in the shorts file. A program that names any other account is rejected, even if it gives that account 0.
@@ -37,6 +38,7 @@
 - The last 500 bytes of a program's standard error are logged if it times out, crashes or writes too much.
 - Each random allocation has a fresh seed of its own, which the operator can't choose. The order of the shorts doesn't affect the draw, which takes the accounts in the order of their names' bytes.
 - An account's or a member's name is one word, and a member's has no slash. No name has an invisible character, such as a byte-order mark, or any space but the ordinary one. Spaces around a cell are dropped, and case matters. An account belongs to its member, so two members may use the same name.
+- A series that the shorts file lacks stops the run even if it's already finalized, and is reported before any unknown name in `--only`. If all of its assignments are 0, it's run as usual.
 - A repeated assignment or short stops the run before any program starts.
 - A run is refused if the results folder has a finalized series that the input lacks, or gives other assignments or shorts.
 - Saved results are refused as damaged if an allocation breaks rule 1 or 2, if a finalized series has no members or has one twice, if a program's allocation is signed off, if a draw is released without sign-off, or if the releases' numbers have a gap.

@@ -85,6 +85,25 @@ pub fn read_shorts(text: Str) -> OpenShorts {
   all
 }
 
+pub fn series_names(open_shorts: OpenShorts) -> Set<Text> {
+  claim every name in result {
+    any key in open_shorts.keys() { key.0 == name }
+  }
+
+  Set.of(open_shorts.keys().map(key => copy key.0))
+}
+
+// Returns the series that aren't among `names`, though contracts are assigned in them.
+pub fn assigned_outside(names: Set<Text>, all_series: [Series]) -> List<Text> {
+  claim result.is_empty() == every series in all_series {
+    names.has(series.name) or every assignment in series.assignments { assignment.contracts == 0 }
+  }
+
+  all_series
+    .filter(series => not names.has(series.name) and series.assignments.any(a => a.contracts > 0))
+    .map(series => copy series.name)
+}
+
 // Returns the series in the order that they first appear. Each assignment's shorts are moved out of
 // `open_shorts`.
 pub fn read_assignments(text: Str, edit open_shorts: OpenShorts) -> List<Series> {

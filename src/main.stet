@@ -291,10 +291,14 @@ fn finalize_batch(options: RunOptions) -> u8 {
 }
 
 fn check_names(only: [Text], all_series: [Series], assignments_file: Path) {
-  unknown = selection.unknown_names(only, all_series).map(name => "\"{name}\"")
+  unknown = selection.unknown_names(only, all_series)
   if not unknown.is_empty() {
-    fail Stop { message: "{assignments_file.display()} has no series {unknown.join(" or ")}" }
+    fail Stop { message: has_no_series(assignments_file, unknown) }
   }
+}
+
+fn has_no_series(file: Path, names: [Text]) -> Text {
+  "{file.display()} has no series {names.map(name => "\"{name}\"").join(" or ")}"
 }
 
 fn sign(options: SignOptions) -> u8 {
@@ -390,7 +394,17 @@ fn run_programs(all_series: [Series], options: RunOptions) -> List<Ending> {
 
 fn read_batch(assignments_file: Path, shorts_file: Path) -> List<Series> {
   var shorts = read_csv(shorts_file, batch.read_shorts)
-  read_csv(assignments_file, text => batch.read_assignments(text, edit shorts))
+  shorted = batch.series_names(shorts)
+  all_series = read_csv(assignments_file, text => batch.read_assignments(text, edit shorts))
+
+  // Such a name is likely to be misspelled, and the right one would be finalized without its rows.
+  lacking = batch.assigned_outside(shorted, all_series)
+  if not lacking.is_empty() {
+    message = has_no_series(shorts_file, lacking)
+    fail Stop { message: "{message}, in which {assignments_file.display()} assigns contracts" }
+  }
+
+  all_series
 }
 
 fn read_csv<T: Owned>(file: Path, parse: fn(Str) -> T fails batch.Invalid) -> T {

@@ -199,7 +199,7 @@ const two_members = """
 
   """
 
-fn refused_as_lacking(names: [Text]) -> CommandResult {
+fn refused_as_lacking(names: [Str]) -> CommandResult {
   listed = names.map(name => "\"{name}\"").join(" or ")
   stderr = "allocate: s.csv has no series {listed}, in which a.csv assigns contracts\n"
   CommandResult { exit_code: 2, stderr }
@@ -317,7 +317,7 @@ test "a series is finalized only if all that its members have open arrived" (
 
     var assignment_rows = "series,member,contracts,open\n"
     var short_rows = "series,member,account,contracts\n"
-    var reasons = Map<Text, List<Text>>()
+    var reasons = Map<Text, List<Text>>(), exercised = Set<Text>()
     for i, (series, member) in [("A", "M1"), ("A", "P"), ("B", "M1")] {
       var open = 0, arrived = 0
       for n, (contracts, damage) in holdings[i].shorts {
@@ -336,6 +336,7 @@ test "a series is finalized only if all that its members have open arrived" (
 
       assigned = holdings[i].assigned
       assignment_rows.add("{series},{member},{assigned},{open}\n")
+      if assigned > 0 { exercised.add(series) }
       edit listed = reasons.get_or_insert(series, [])
       if arrived != open {
         listed.push("{member}: it has {open} open but its customers are short {arrived}")
@@ -349,6 +350,13 @@ test "a series is finalized only if all that its members have open arrived" (
     write_file("a.csv", assignment_rows)
     write_file("s.csv", short_rows)
     run = run_command(run_batch)
+    lacking =
+      ["A", "B"].filter(name => exercised.has(name) and not short_rows.contains("\n{name},"))
+    if not lacking.is_empty() {
+      expect run == refused_as_lacking(lacking)
+      return
+    }
+
     expect run.exit_code == if reasons.all((_, listed) => listed.is_empty()) { 0 } else { 1 }
     report = run_command(run_review).stdout
     for series, listed in reasons {
@@ -426,7 +434,13 @@ test "wherever a file is cut, it's only used if the cut is between rows" {
 
     run = run_command(run_batch)
     if any count in 1..=rows.size { arrived == (rows[..count].join(ending) + ending).bytes } {
-      expect run.exit_code < 2
+      lacking = ["A", "B"].filter(name => file == "s.csv" and not arrived.contains("\n{name},"))
+      if lacking.is_empty() {
+        expect run.exit_code < 2
+      } else {
+        expect run == refused_as_lacking(lacking)
+      }
+
       return
     }
 
@@ -584,6 +598,7 @@ test "a folder with another batch's results is refused" {
   with_batch(() => {
     expect run_command(run_batch).exit_code == 0
     before = saved()
+    write_file("s.csv", "{shorts}C,M1,ann,7\n")
     (file, text) = each(
       ("a.csv", assignments.replace("M1,7", "M1,6")),
       ("a.csv", assignments.replace("A,M2,3\n", "")),

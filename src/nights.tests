@@ -31,6 +31,9 @@ fn Allocation.is_draw(self) -> Bool { @assigned != @member.total }
 
 fn run_batch(model: [Allocation]) {
   var assignments = "series,member,contracts,open\n", shorts = "series,member,account,contracts\n"
+
+  // The run would be refused if a series had no row at all.
+  for series in Series.all { shorts.add("{series},OTHER,nobody,0\n") }
   for item in model.reversed() {
     names = "{item.series},{item.member}"
     assignments.add("{names},{item.assigned},4\n")
