@@ -397,6 +397,38 @@ test "a heading such as Open stops the run before any program starts" {
   })
 }
 
+const misspelled_short = "series,member,account,contracts\nXYZ 50C,ACME,A1,6\nXYZ 50c,ACME,A2,4\n"
+
+test "an invisible character in the heading open stops the run, and is shown" {
+  with_batch(() => {
+    (text, shown) = each(
+      ("series,member,contracts,open\u{a0}\nXYZ 50C,ACME,5,10\n", "open<U+00A0>"),
+      (
+        "series,member,\u{feff}Op\u{ad}en\u{200b},contracts\nXYZ 50C,ACME,10,5\n",
+        "<U+FEFF>Op<U+00AD>en<U+200B>",
+      ),
+    )
+    install("ACME", "A1 5\n")
+    write_file("a.csv", text)
+    write_file("s.csv", misspelled_short)
+    stderr = "allocate: a.csv: the heading {shown} has to be written as open\n"
+    expect run_command(run_batch) == CommandResult { exit_code: 2, stderr }
+    expect Exec.calls.is_empty() and read_file("out/results.json") is none
+  })
+}
+
+test "open is checked after a file's byte-order mark, and beside a longer heading" {
+  with_batch(() => {
+    install("ACME", "A1 5\n")
+    heading = "\u{feff}open ,series,member,contracts,open note\u{a0}"
+    write_file("a.csv", "{heading}\n10,XYZ 50C,ACME,5,late\n")
+    write_file("s.csv", misspelled_short)
+    run = run_command(run_batch)
+    expect run.exit_code == 1 and run.stdout == "0 series finalized, 1 held back\n"
+    expect run.stderr.contains("it has 10 open but its customers are short 6")
+  })
+}
+
 fn refused_as_cut(file: Str) -> CommandResult {
   stderr = "allocate: {file}: its last line has no line ending, so it may be cut short\n"
   CommandResult { exit_code: 2, stderr }
