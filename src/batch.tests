@@ -130,6 +130,32 @@ test "a row whose names look like another's is refused, or is read as having tho
   }
 }
 
+// How a column is treated, when its cell differs from the shorts.
+fn treatment_of(heading: Str) -> Str {
+  batch = read_without_shorts("series,\"{heading}\",member,contracts\nA,5,M1,0\n") catch e {
+    return if e.message.ends_with(" has to be written as open") { "refused" } else { "invalid" }
+  }
+
+  if batch[0].stated_open.is_empty() { "ignored" } else { "checked" }
+}
+
+test "a heading that reads as open is checked or refused, wherever a blank character is in it" {
+  (word, at) = (each("open", "oPEn"), each(0..=4))
+  chars = List.filled_by(0x11_0000, code => code).filter_map(code => Char.of(u32(code)))
+  controls = chars.filter(c => unicode.category(c) is :control | :format)
+  for c in unseen_chars() + controls + ['\u{2800}'] {
+    is_padding = word == "open" and at is 0 | 4 and c is ' ' | '\t'
+    due = if is_padding { "checked" } else { "refused" }
+    expect (c, treatment_of("{word[..at]}{c}{word[at..]}")) == (c, due)
+    expect (c, treatment_of("{c}{word[..at]}{c}{c}{word[at..]}\u{a0}")) == (c, "refused")
+  }
+}
+
+test "a heading that reads as anything else is ignored" {
+  heading = each("opne", "ope", "opens", "open note\u{a0}", "o-pen", "ope\u{301}n", "\u{200b}", "")
+  expect treatment_of(heading) == "ignored"
+}
+
 test "names may have letters, accents and symbols of any script" {
   expect problem_with("日経 225 €,Société,1\n", "日経 225 €,Société,e\u{301}-№1,1\n") == "none"
 }
