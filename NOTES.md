@@ -17,11 +17,12 @@
 11. A member's notice has only its own accounts, and in each series adds up to exactly what it was assigned.
 12. With `--only`, no program is started for a series that wasn't named, and a named series comes out just as it would in a full run, apart from its fresh seeds.
 13. A batch that assigns contracts in a series that the shorts file lacks never finalizes anything.
+14. A heading that reads as `open` is either checked or refused, never ignored.
 
 ## Other rules
 - A member's accounts, and its eligible shorts, are its rows for that series in the shorts file. A program that names any other account is rejected, even if it gives that account 0.
 - If a member's shorts don't add up to its `open`, that's the only reason given for that member in that series, whatever it's assigned and however its program ended.
-- A bad `open` cell stops the run even if its series is already finalized. So does a heading such as `Open` in the assignments file, even beside `open` or with no rows below it.
+- A bad `open` cell stops the run even if its series is already finalized. So does a heading such as `Open` in the assignments file, even beside `open` or with no rows below it. The message shows each space or invisible character in it by its number, as in `open<U+00A0>`.
 - An assignment above the member's shorts holds the whole series back. So does a program that can't be started, since the fault may be the clearing house's.
 - Exit codes 126 and 127 are crashes, even if a script's interpreter is missing, since a member mustn't be able to hold a series back at will.
 - A short that matches no assignment is ignored, since most series have no exercises.

@@ -43,9 +43,11 @@ type AccountName = Text
 // Rows are matched by their names, so a character that can't be seen would keep a short from its
 // assignment, or hide a repeated row.
 fn is_visible(name: Str) -> Bool {
-  not name.is_blank() and name.chars.all(c => {
-    c == ' ' or not (c.is_space() or c.is_unsafe_to_print() or unicode.is_default_ignorable(c))
-  })
+  not name.is_blank() and name.chars.all(c => c == ' ' or not is_unseen(c))
+}
+
+fn is_unseen(c: Char) -> Bool {
+  c.is_space() or c.is_unsafe_to_print() or unicode.is_default_ignorable(c)
 }
 
 fn is_word(name: Str) -> Bool { is_visible(name) and not name.has(' ') }
@@ -63,6 +65,8 @@ data ShortRow is csv.Csv {
   contracts: Contracts,
 }
 
+const braille_blank: Char = '\u{2800}'
+const padding = ascii_set(" \t")
 const trimmed = csv.RecordOptions { trim_cells: true }
 
 pub data Invalid { message: Text }
@@ -139,20 +143,15 @@ fn each_row<Row: csv.Csv + Owned>(
 ) {
   {
     var reader = csv.named_reader(text, ',')
+    for column in optional_columns {
+      for heading in reader.names { refuse_lookalike(heading.trim_chars(padding), column) }
+    }
+
     reader.rename_columns(name => name.trim())
 
     // Decoding a row would notice this too, but a file that's empty by mistake has no rows.
     for column in csv.column_names<Row>() {
       if not reader.names.has(column) { fail Invalid { message: "there's no column {column}" } }
-    }
-
-    // Such a heading would pass for an extra column, and its check would be skipped unnoticed.
-    for column in optional_columns {
-      for heading in reader.names {
-        if heading != column and heading.equals_no_case_ascii(column) {
-          fail Invalid { message: "the heading {heading} has to be written as {column}" }
-        }
-      }
     }
 
     while reader.next() { handle(reader, reader.decode<Row>(trimmed)) }
@@ -162,5 +161,21 @@ fn each_row<Row: csv.Csv + Owned>(
       csv.ParseError(cause) => Invalid { message: "{cause}" }
       csv.RecordError(cause) => Invalid { message: "{cause}" }
     }
+  }
+}
+
+// A heading that only reads as `column` would pass for an extra column, and its check would be
+// skipped unnoticed.
+fn refuse_lookalike(heading: Str, column: Str) {
+  var seen = "", spelled_out = ""
+  for c in heading.chars {
+    // Names may have these last two kinds, which also show as nothing in many fonts.
+    is_blank = is_unseen(c) or unicode.category(c) is :format or c == braille_blank
+    if not is_blank { seen.push_char(c) }
+    spelled_out.add(if is_blank { "<U+{Int(c).hex(4).upper_ascii()}>" } else { "{c}" })
+  }
+
+  if heading != column and seen.equals_no_case_ascii(column) {
+    fail Invalid { message: "the heading {spelled_out} has to be written as {column}" }
   }
 }
