@@ -47,6 +47,14 @@ class Run:
         time.sleep(seconds)
         self.process.send_signal(signal.SIGCONT)
 
+    # A run that hangs may have a stopped child, which would outlive it.
+    def kill(self):
+        if self.process.poll() is None:
+            with open(f"/proc/{self.process.pid}/task/{self.process.pid}/children") as file:
+                for child in file.read().split():
+                    os.kill(int(child), signal.SIGKILL)
+            self.process.kill()
+
     def check(self):
         summary, _ = self.process.communicate(timeout=60)
         assert summary == f"{len(self.members)} series finalized, 0 held back\n", summary
@@ -65,6 +73,7 @@ def accounts(size):
 
 ANSWER = """awk '$1 == "short" { print $2, 1 }'"""
 BIG = ("BIG", f'exec > >(tee answers); a=$({ANSWER}); sleep 1; echo "$a"', 6000)
+QUICK = ("QUICK", "echo account00001 1", 1)
 CRASHES = [("CRASH", "printf %0500d 0 >&2; exit 1", 1)] * 200
 
 
@@ -109,6 +118,13 @@ def suspend_often(seconds, gap=0.001):
     return hold_up
 
 
+def stop_group_often(run):
+    for _ in range(1000):
+        for kind in [signal.SIGSTOP, signal.SIGCONT]:
+            os.killpg(run.process.pid, kind)
+            time.sleep(0.002)
+
+
 def read_log_slowly(run):
     for _ in range(40):
         time.sleep(0.15)
@@ -124,12 +140,13 @@ def stall(case):
     except (AssertionError, subprocess.TimeoutExpired) as e:
         return f"{hold_up.__name__}: {e}"
     finally:
-        run.process.kill()
+        run.kill()
 
 
 cases = [
     (Run([BIG], ""), suspend_once),
     (Run([BIG] + CRASHES, ""), leave_log_unread),
+    (Run([QUICK] * 3000, "--timeout 2s"), stop_group_often),
 ]
 
 rng = random.Random(1)
