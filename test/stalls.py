@@ -125,6 +125,19 @@ def stop_group_often(run):
             time.sleep(0.002)
 
 
+# Job control signals the whole group, at any moment and whatever the runner is doing.
+def suspend_job(seed):
+    def hold_up(run):
+        rng, end = random.Random(seed), time.monotonic() + 4
+        while time.monotonic() < end:
+            for kind in [rng.choice([signal.SIGSTOP, signal.SIGSTOP, signal.SIGTSTP]), signal.SIGCONT]:
+                os.killpg(run.process.pid, kind)
+                time.sleep(rng.uniform(0, 0.003))
+
+    hold_up.__name__ = f"suspend_job({seed})"
+    return hold_up
+
+
 def read_log_slowly(run):
     for _ in range(40):
         time.sleep(0.15)
@@ -154,6 +167,10 @@ often = [suspend_often(seconds) for seconds in [0.06, 0.19, 1.5, 6]]
 for hold_up in [suspend_once, leave_log_unread, read_log_slowly, *often]:
     cases.append((Run(draw_members(rng) + CRASHES, "--timeout 4s --jobs 8"), hold_up))
 
+for seed in range(2):
+    members = draw_members(rng) + [QUICK] * 800
+    cases.append((Run(members, f"--jobs {rng.randint(7, 50)}"), suspend_job(seed)))
+
 # A helper has 7 MB to pass on, and the runner can only read a few times between stalls.
 huge = ("HUGE", f'a=$({ANSWER}); cat <<< "$a" &', 450_000)
 cases.append((Run([huge], ""), suspend_often(0.025, gap=0.00005)))
@@ -161,3 +178,14 @@ cases.append((Run([huge], ""), suspend_often(0.025, gap=0.00005)))
 with ThreadPoolExecutor(3) as pool:
     failures = [failure for failure in pool.map(stall, cases) if failure]
 assert not failures, "\n".join(failures)
+
+# However it was stopped before, a run saves and ends on SIGTERM.
+run = Run([("SLOW", "exec sleep 600", 1)] + [QUICK] * 3000, "--timeout 600s")
+run.start()
+try:
+    suspend_job(2)(run)
+    run.process.terminate()
+    summary, _ = run.process.communicate(timeout=20)
+finally:
+    run.kill()
+assert run.process.returncode == -signal.SIGTERM and summary.endswith(" held back\n"), summary
