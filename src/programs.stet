@@ -8,6 +8,7 @@ import tasks
 import unix
 import ./positions { Assignment }
 import ./protocol
+import ./waker
 
 pub data Options { folder: Path, max_running: Int, timeout: Duration }
 
@@ -78,6 +79,12 @@ type Runner {
 
 // Returns how each job ended. If the task is canceled, the rest are stopped and are incomplete.
 pub fn run_all(jobs: [Job], options: Options) -> List<Ending> {
+  claim result.size == jobs.size
+
+  waker.during(() => attend(jobs, options))
+}
+
+fn attend(jobs: [Job], options: Options) -> List<Ending> {
   claim result.size == jobs.size
 
   var runner = Runner {

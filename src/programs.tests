@@ -12,7 +12,7 @@ fn run(members: [Str], max_running: Int = 8) -> List<Ending> {
   }
 
   jobs = members.map(member => Job { series: "A", assignment: assignment_of(7, member) })
-  run_all(jobs, Options { folder: "/bin", max_running, timeout: 30s })
+  attend(jobs, Options { folder: "/bin", max_running, timeout: 30s })
 }
 
 fn answered(output: Str) -> Ending { :answered(output.bytes) }
