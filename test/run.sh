@@ -121,6 +121,21 @@ expect_exit 0 eval 'run_batch 2> /dev/full'
 expect_exit 0 "$PROGRAM" review --results results
 test "$(grep -c 'allocated at RANDOM with seed [0-9]' stdout)" = 2
 
+# A script whose first line is wrong holds its series back, but isn't said to be missing.
+new_batch ../first_lines
+for name in unknown crlf bare locked absent; do member $name "$answer"; done
+printf '#!/no/such\n' > programs/unknown
+printf '#!/bin/sh\r\necho ann 3\r\n' > programs/crlf
+echo "$answer" > programs/bare
+chmod -x programs/locked
+rm programs/absent
+expect_exit 1 run_batch
+expect_text stdout '0 series finalized, 5 held back'
+bad_first_line="its program can't be started: the file is there, so check its #! line"
+for name in unknown crlf bare; do expect_text stderr "reason=\"$name: $bad_first_line"; done
+expect_text stderr "reason=\"locked: its program can't be started: access is denied\""
+expect_text stderr "reason=\"absent: its program can't be started: no such file or folder\""
+
 # A shutdown signals every process, and may reach a program just before the runner.
 new_batch ../shutdown
 member victim 'echo $$ > victim.pid; exec sleep 600'
