@@ -136,6 +136,31 @@ for name in unknown crlf bare; do expect_text stderr "reason=\"$name: $bad_first
 expect_text stderr "reason=\"locked: its program can't be started: access is denied\""
 expect_text stderr "reason=\"absent: its program can't be started: no such file or folder\""
 
+# Whatever is wrong with the first line, the reason blames the file only if the file is at fault.
+new_batch ../reasons
+ln -s loop loop
+n=0
+for line in '' '#!' '#! ' '#/bin/sh' ' #!/bin/sh' '\357\273\277#!/bin/sh' '\177ELF' '#!sh' \
+  '#!/no/such -x' '#!/bin/sh\r' '#!/bin/sh/' '#!/bin' '#!shorts.csv' '#!loop' '#!/%0300d'; do
+  n=$((n + 1))
+  for state in runnable linked locked dangling; do member "$state$n" ''; done
+  for state in runnable locked; do printf "$line\n" > "programs/$state$n"; done
+  chmod -x "programs/locked$n"
+  ln -sf "runnable$n" "programs/linked$n"
+  ln -sf nothing "programs/dangling$n"
+done
+member folder ''
+rm programs/folder
+mkdir programs/folder
+expect_exit 1 run_batch
+expect_text stdout "0 series finalized, $((4 * n + 1)) held back"
+for n in $(seq $n); do
+  for state in runnable linked; do expect_text stderr "reason=\"$state$n: $bad_first_line"; done
+  expect_text stderr "reason=\"locked$n: its program can't be started: access is denied\""
+  expect_text stderr "reason=\"dangling$n: its program can't be started: no such file or folder\""
+done
+expect_text stderr "reason=\"folder: its program can't be started: access is denied\""
+
 # A shutdown signals every process, and may reach a program just before the runner.
 new_batch ../shutdown
 member victim 'echo $$ > victim.pid; exec sleep 600'
