@@ -24,7 +24,8 @@
 - If a member's shorts don't add up to its `open`, that's the only reason given for that member in that series, whatever it's assigned and however its program ended.
 - A bad `open` cell stops the run even if its series is already finalized. So does a heading such as `Open` in the assignments file, even beside `open` or with no rows below it. The message shows each space or invisible character in it by its number, as in `open<U+00A0>`.
 - An assignment above the member's shorts holds the whole series back. So does a program that can't be started, since the fault may be the clearing house's.
-- Exit codes 126 and 127 are crashes, even if a script's interpreter is missing, since a member mustn't be able to hold a series back at will.
+- A program whose `#!` line is absent, or names an interpreter that can't be run, can't be started, so it holds its series back. The reason says that the file is there, and points to that line. A binary that's damaged or is for another machine gets the same reason.
+- Once a program has started, exit codes 126 and 127 are crashes like any other. That includes `#!/usr/bin/env` with a command that `env` can't find.
 - A short that matches no assignment is ignored, since most series have no exercises.
 - The results needn't be safe from the people who run the batch.
 - A run carries on if its log can't be written, and may exit with 0. Each seed and its cause are still in the results.

@@ -20,6 +20,8 @@ pub type Ending =
   | failed(cause: Text)       // the member's fault
   | incomplete(reason: Text)  // perhaps the clearing house's
 
+const bad_first_line = "its program can't be started: the file is there, so check its #! line"
+
 // How much of the end of a program's standard error is kept for the log.
 const error_bytes = 500
 
@@ -237,6 +239,8 @@ fn Runner.finish(edit self, index: Int, status: exec.ExitStatus) {
   @deadlines.swap_remove(index)
   ending = if written.is_too_long {
     Ending.failed("output rejected: {protocol.Rejection.too_long}")
+  } else if has_bad_interpreter(@command_for(index), status) {
+    Ending.incomplete(bad_first_line)
   } else {
     ending_of(status, written.output, @options.timeout)
   }
@@ -259,6 +263,13 @@ fn Runner.finish(edit self, index: Int, status: exec.ExitStatus) {
   })
 }
 
+// The system gives the same errors for a program's file as for the interpreter that it names.
+fn has_bad_interpreter(command: Command, status: exec.ExitStatus) -> Bool {
+  if status is not :failed(:missing | :denied | :not_folder | :invalid) { return false }
+  exec.check_exists(command) catch _ { return false }
+  true
+}
+
 fn Runner.confirm_endings(edit self) {
   while @unconfirmed.first() is some(oldest) and oldest.counts_at <= @stopwatch.elapsed {
     Unconfirmed { index, ending, .. } = @unconfirmed.pop_front() else panic("it has a first")
@@ -279,7 +290,7 @@ fn ending_of(status: exec.ExitStatus, output: [u8], timeout: Duration) -> Ending
     :killed(signal) => :failed("crashed with signal {signal}")
     :timed_out => :failed("timed out after {timeout}")
     :needs_terminal => :failed("tried to use the terminal")
-    :not_runnable => :incomplete("its program can't be started: it isn't executable")
+    :not_runnable => :incomplete(bad_first_line)
     :failed(cause) => :incomplete("its program can't be started: {cause}")
     :canceled | :too_large => :incomplete("its program was stopped")
   }

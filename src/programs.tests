@@ -156,7 +156,7 @@ test "a program that can't be started isn't blamed" {
   Exec.register("/bin/M2", Script { runnable: false })
   expect run(["M1", "M2"]) == [
     :incomplete("its program can't be started: no such file or folder"),
-    :incomplete("its program can't be started: it isn't executable"),
+    :incomplete("its program can't be started: the file is there, so check its #! line"),
   ]
 }
 
