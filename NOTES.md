@@ -1,7 +1,7 @@
 # Notes
 
 ## Open questions about the spec
-- **What should `--only` do with a series that isn't named and has never been run,** as when an urgent one goes first? The ticket doesn't say. Rule 5 forbids dropping it, so it's held back, and logged once, with the reason that it wasn't named. The run then exits with 1, and so does `release` until the rest have been run.
+- **Should a heading that spells `open` with a lookalike letter, such as a Cyrillic о, be refused?** It reads as `open`, but the ticket only lists case, spaces and invisible characters, and says that other columns are ignored. So it's ignored, and rule 14 covers just that list.
 
 ## Rules that must always hold
 1. A series is finalized only when each member's allocations are non-negative, name only that member's accounts and sum exactly to the contracts it was assigned.
@@ -18,6 +18,7 @@
 12. With `--only`, no program is started for a series that wasn't named, and a named series comes out just as it would in a full run, apart from its fresh seeds.
 13. A batch that assigns contracts in a series that the shorts file lacks never finalizes anything.
 14. A heading that reads as `open` is either checked or refused, never ignored.
+15. With `--only`, a series that isn't named and has never been run is held back, and logged once, with the reason that it wasn't named. The run exits with 1, and so does `release` until the rest have been run.
 
 ## Other rules
 - A member's accounts, and its eligible shorts, are its rows for that series in the shorts file. A program that names any other account is rejected, even if it gives that account 0.
