@@ -1,8 +1,5 @@
 # Notes
 
-## Open questions about the spec
-- **Should a heading that spells `open` with a lookalike letter, such as a Cyrillic о, be refused?** It reads as `open`, but the ticket only lists case, spaces and invisible characters, and says that other columns are ignored. So it's ignored, and rule 14 covers just that list.
-
 ## Rules that must always hold
 1. A series is finalized only when each member's allocations are non-negative, name only that member's accounts and sum exactly to the contracts it was assigned.
 2. No customer is allocated more than their open short position, whether by a draw or by the member's own program.
@@ -17,7 +14,7 @@
 11. A member's notice has only its own accounts, and in each series adds up to exactly what it was assigned.
 12. With `--only`, no program is started for a series that wasn't named, and a named series comes out just as it would in a full run, apart from its fresh seeds.
 13. A batch that assigns contracts in a series that the shorts file lacks never finalizes anything.
-14. A heading that reads as `open` is either checked or refused, never ignored.
+14. In the assignments file, a heading that's `open`, or differs from it only in case, spaces or invisible characters, is either checked or refused, never ignored.
 15. With `--only`, a series that isn't named and has never been run is held back, and logged once, with the reason that it wasn't named. The run exits with 1, and so does `release` until the rest have been run.
 
 ## Other rules
