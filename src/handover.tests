@@ -3,8 +3,8 @@ import exec
 import io
 import tasks
 import time
-import server/scenarios { CommandResult, read_file, run_command, start_command, write_file }
-import ./main
+import server/scenarios { CommandResult, run_command, start_command, write_file }
+import ./scenes { edit_saved, refused, run_batch, run_review, saved, with_input }
 
 with scenarios
 
@@ -39,35 +39,17 @@ const shorts = """
 
   """
 
-const retry = "run --results r --assignments a.csv --shorts s.csv --programs /bin"
-const review = "review --results r"
-const sign_birch = `sign --results r --member BIRCH --by "Night desk"`
-const sign_cedar = "sign --results r --member CEDAR --by Ann"
-const release = "release --results r"
-const notice = "notice --results r --release"
+const sign_birch = `sign --results out --member BIRCH --by "Night desk"`
+const sign_cedar = "sign --results out --member CEDAR --by Ann"
+const release = "release --results out"
+const notice = "notice --results out --release"
 
 fn with_night(scene: fn()) {
-  scenarios.run(
-    main.main,
-    autostart: false,
-    files: [("a.csv", assignments), ("s.csv", shorts)],
-    () => {
-      Exec.only_scripts = true
-      write_file("r/results.json", night)
-      scene()
-    },
-  )
-}
-
-fn saved() -> Text { read_file("r/results.json") else panic("nothing was saved") }
-
-fn edit_saved(from: Str, to: Str) {
-  expect saved().contains(from)
-  write_file("r/results.json", saved().replace(from, to))
-}
-
-fn refused(message: Str) -> CommandResult {
-  CommandResult { exit_code: 2, stderr: "allocate: {message}\n" }
+  with_input(assignments, shorts, () => {
+    Exec.only_scripts = true
+    write_file("out/results.json", night)
+    scene()
+  })
 }
 
 // Runs the batch again with a new series, in which BIRCH's program crashes.
@@ -75,7 +57,7 @@ fn finalize_another_draw() {
   Exec.register("/bin/BIRCH", exec.Script { code: 1 })
   write_file("a.csv", "{assignments}NEW,BIRCH,1\n")
   write_file("s.csv", "{shorts}NEW,BIRCH,B-7,1\n")
-  expect run_command(retry).stdout == "3 series finalized, 1 held back\n"
+  expect run_command(run_batch).stdout == "3 series finalized, 1 held back\n"
 }
 
 // Leaves BIRCH's draw in XYZ 50C sound, but not what its seed gives.
@@ -88,7 +70,7 @@ test "a sign-off records the name and the time, and changes nothing else" {
   with_night(() => {
     start = Clock.now()
     by = each("Night desk", " Night desk ")
-    expect run_command("sign --results r --member BIRCH --by '{by}'")
+    expect run_command("sign --results out --member BIRCH --by '{by}'")
       == CommandResult { stdout: "BIRCH: 1 signed off\n" }
 
     (before, some(rest)) =
@@ -96,7 +78,7 @@ test "a sign-off records the name and the time, and changes nothing else" {
     (at, some(after)) = rest.cut_text(`"}`) else panic("the sign-off ends")
     expect time.parse(at) is some(moment) and start <= moment <= Clock.now()
     expect (before + after).bytes == night
-    expect run_command(review).stdout
+    expect run_command(run_review).stdout
       .contains("(timed out after 2s)\n    signed off by Night desk\n    account  short")
   })
 }
@@ -106,7 +88,7 @@ test "a member with no unsigned draw can't be signed off" {
     expect run_command(sign_birch).exit_code == 0
     before = saved()
     member = each("BIRCH", "ACME", "cedar", "NOBODY")
-    expect run_command("sign --results r --member {member} --by Ann")
+    expect run_command("sign --results out --member {member} --by Ann")
       == refused("{member} has no unsigned draw")
     expect saved() == before
   })
@@ -115,7 +97,7 @@ test "a member with no unsigned draw can't be signed off" {
 test "a sign-off needs a name that a series could have" {
   with_night(() => {
     by = each("", "--by ''", "--by ' '", "--by 'A\nB'", "--by 'A\u{200b}'", "--by 'A\u{a0}B'")
-    expect run_command("sign --results r --member BIRCH {by}").exit_code == 2
+    expect run_command("sign --results out --member BIRCH {by}").exit_code == 2
     expect saved().bytes == night
   })
 }
@@ -124,9 +106,10 @@ test "a retry keeps a sign-off, and a draw that it finalizes needs its own" {
   with_night(() => {
     expect run_command(sign_birch).exit_code == 0
     finalize_another_draw()
-    expect run_command(review).stdout.count("signed off by") == 1
-    expect run_command("sign --results r --member BIRCH --by Ann").stdout == "BIRCH: 1 signed off\n"
-    expect run_command(review).stdout.lines().filter(line => line.contains("signed off"))
+    expect run_command(run_review).stdout.count("signed off by") == 1
+    expect run_command("sign --results out --member BIRCH --by Ann").stdout
+      == "BIRCH: 1 signed off\n"
+    expect run_command(run_review).stdout.lines().filter(line => line.contains("signed off"))
       == ["    signed off by Night desk", "    signed off by Ann"]
   })
 }
@@ -140,7 +123,7 @@ test "a draw that doesn't match its seed is logged and left unsigned, and the ot
       expect run_command(sign_birch) == CommandResult { exit_code: 1, stdout, stderr: spoiled_log }
     }
 
-    expect run_command(review).stdout.contains("a different allocation\n    account")
+    expect run_command(run_review).stdout.contains("a different allocation\n    account")
     expect run_command(sign_cedar) == CommandResult { stdout: "CEDAR: 1 signed off\n" }
   })
 }
@@ -150,7 +133,7 @@ test "missing or damaged results are refused, and nothing is created" {
     command = each(sign_birch, release, "{notice} 1")
     write_file("other/note", "")
     for folder in ["absent", "other"] {
-      expect run_command(command.replace("--results r", "--results {folder}"))
+      expect run_command(command.replace("--results out", "--results {folder}"))
         == refused("there are no results in {folder}")
     }
 
@@ -161,7 +144,7 @@ test "missing or damaged results are refused, and nothing is created" {
     expect saved() == before
     scenarios.main_host().run_function(() => {
       expect not io.exists("absent") and io.list_names("other") == ["note"]
-      expect io.list_names("r") == ["results.json"]
+      expect io.list_names("out") == ["results.json"]
     })
   })
 }
@@ -184,7 +167,8 @@ test "programs' allocations are released at once, and each draw after its sign-o
 
     expect run_command(sign_birch) == CommandResult { stdout: "BIRCH: 1 signed off\n" }
     before = saved()
-    expect run_command(retry).stdout == "2 series finalized, 1 held back\n" and saved() == before
+    expect run_command(run_batch).stdout == "2 series finalized, 1 held back\n"
+      and saved() == before
     expect run_command(release) == CommandResult {
       exit_code: 1,
       stdout: "release 2\n  BIRCH: 1 series\ndraws waiting: 1, series held back: 1\n",
@@ -229,7 +213,7 @@ test "programs' allocations are released at once, and each draw after its sign-o
       2 series finalized, 1 held back
 
       """
-    expect run_command(review) == CommandResult { exit_code: 1, stdout: report }
+    expect run_command(run_review) == CommandResult { exit_code: 1, stdout: report }
   })
 }
 
@@ -243,7 +227,7 @@ test "release exits with 0 once no draw is waiting and no series is held back" {
 
     Exec.register("/bin/ACME", exec.Script { steps: [:stdout("A9 3\n")] })
     write_file("s.csv", shorts.replace("A9,2", "A9,3"))
-    expect run_command(retry).exit_code == 0
+    expect run_command(run_batch).exit_code == 0
     for start in ["release 2\n  ACME: 1 series", "nothing to release"] {
       expect run_command(release)
         == CommandResult { stdout: "{start}\ndraws waiting: 0, series held back: 0\n" }
@@ -281,7 +265,7 @@ test "a sign-off or a release that no command could have made is damage" {
     )
     edit_saved(place, "{place},{added}")
     before = saved()
-    result = run_command(each(release, sign_cedar, review, retry))
+    result = run_command(each(release, sign_cedar, run_review, run_batch))
     expect result.exit_code == 2 and result.stderr.contains("are damaged") and saved() == before
   })
 }
@@ -299,7 +283,7 @@ test "a notice has a row for each account that gets contracts, and stays the sam
       "1,XYZ 50C,ACME,A9,60,",
     ]
     birch: List<Text> = [`1,"ABC 1,200P",BIRCH,B-7,3,`]
-    for command in [release, sign_birch, retry, release] {
+    for command in [release, sign_birch, run_batch, release] {
       _ = run_command(command)
       before = saved()
       expect run_command("{notice} 1 --member ACME") == printed(acme)
@@ -352,7 +336,7 @@ test "a draw that was altered after its release isn't sent out with its seed" {
     acme = run_command("{notice} 1 --member ACME")
     spoil_draw()
     expect run_command("{notice} 1 {each("", "--member BIRCH")}")
-      == refused("the results in r are damaged: BIRCH's draw in XYZ 50C doesn't match its seed")
+      == refused("the results in out are damaged: BIRCH's draw in XYZ 50C doesn't match its seed")
     expect acme.exit_code == 0 and run_command("{notice} 1 --member ACME") == acme
   })
 }
@@ -374,19 +358,19 @@ test "the exceptions are the unsigned draws and the held-back series" {
       2 series finalized, 1 held back
 
       """
-    expect run_command("{review} --exceptions") == CommandResult { exit_code: 1, stdout }
+    expect run_command("{run_review} --exceptions") == CommandResult { exit_code: 1, stdout }
   })
 }
 
 test "the exceptions end as the full review does, and include a released draw that's wrong" {
   with_night(() => {
-    write_file("r/results.json", saved().cut_text(`,"XYZ 40P"`).0 + `}}`)
+    write_file("out/results.json", saved().cut_text(`,"XYZ 40P"`).0 + `}}`)
     summary = "2 series finalized, 0 held back\n"
-    unsigned = run_command("{review} --exceptions")
+    unsigned = run_command("{run_review} --exceptions")
     expect unsigned.exit_code == 0 and unsigned.stdout.count("at RANDOM") == 2
 
     for command in [sign_birch, sign_cedar, release] { expect run_command(command).exit_code == 0 }
-    expect run_command("{review} --exceptions") == CommandResult { stdout: summary }
+    expect run_command("{run_review} --exceptions") == CommandResult { stdout: summary }
 
     spoil_draw()
     stdout = """
@@ -402,20 +386,20 @@ test "the exceptions end as the full review does, and include a released draw th
       {summary}random allocations that don't match their seeds: 1
 
       """
-    expect run_command("{review} --exceptions") == CommandResult { exit_code: 1, stdout }
+    expect run_command("{run_review} --exceptions") == CommandResult { exit_code: 1, stdout }
   })
 }
 
 test "sign and release save all or nothing" {
   set_time_limit(120s)
-  with_night(() => scenarios.check_all_or_nothing(each(sign_birch, release), reads: [review]))
+  with_night(() => scenarios.check_all_or_nothing(each(sign_birch, release), reads: [run_review]))
 }
 
 test "what sign or release has printed survives whatever fails" {
   with_night(() => {
     (command, line) = each((sign_birch, "signed off by Night desk"), (release, "in release 1"))
     result = simulate(() => run_command(command))
-    if result.stdout != "" { expect run_command(review).stdout.contains(line) }
+    if result.stdout != "" { expect run_command(run_review).stdout.contains(line) }
   })
 }
 
@@ -429,7 +413,7 @@ test "two commands at once end as if one had come first" {
       (sign_birch, sign_cedar),
       (release, "{notice} 1"),
     )
-    scenarios.check_concurrent(first, second, reads: [review], busy: ["another run is using"])
+    scenarios.check_concurrent(first, second, reads: [run_review], busy: ["another run is using"])
   })
 }
 
@@ -440,10 +424,10 @@ test "during a run, notice works but sign and release are refused" {
     before = saved()
 
     Exec.register("/bin/ACME", exec.Script { steps: [:sleep(20s)] })
-    process = start_command(retry)
+    process = start_command(run_batch)
     _ = tasks.sleep(5s)
     for command in [sign_birch, release] {
-      expect run_command(command) == refused("another run is using r")
+      expect run_command(command) == refused("another run is using out")
     }
 
     expect sent.exit_code == 0 and run_command("{notice} 1") == sent
@@ -474,6 +458,6 @@ test "a command that can't print says what it had done" {
       expect process.stderr().starts_with("allocate: {message}: ")
     }
 
-    expect run_command(review).stdout.contains("signed off by Night desk\n    in release 1\n")
+    expect run_command(run_review).stdout.contains("signed off by Night desk\n    in release 1\n")
   })
 }

@@ -1,42 +1,14 @@
-// These tests run the real main on a simulated machine. The scripts in test/ run real programs.
+// These tests run the real main on a simulated machine.
 import exec { Script }
 import file_details
 import unix
 import server/scenarios { CommandResult, read_file, run_command, start_command, write_file }
+import ./scenes {
+  assignments, expect_nothing_done, install, refused, refused_as_lacking, run_batch, run_review,
+  saved, shorts, with_batch,
+}
 
 with scenarios
-
-const assignments = "series,member,contracts\nA,M1,7\nA,M2,3\nB,M3,2\n"
-
-const shorts = """
-  series,member,account,contracts
-  A,M1,ann,6
-  A,M1,bob,4
-  A,M2,cy,3
-  B,M3,dee,5
-
-  """
-
-const run_batch = "run --assignments a.csv --shorts s.csv --programs /bin --results out"
-const run_review = "review --results out"
-
-fn install(member: Str, output: Str, time: Duration = 1s) {
-  Exec.register("/bin/{member}", Script { steps: [:read_to_end, :sleep(time), :stdout(output)] })
-}
-
-// Starts with the batch above, and programs that all answer correctly.
-fn with_batch(scene: fn()) {
-  scenarios.run(main, autostart: false, files: [("a.csv", assignments), ("s.csv", shorts)], () => {
-    install("M1", "ann 3\nbob 4\n")
-    install("M2", "cy 3\n")
-    install("M3", "dee 2\n")
-    scene()
-  })
-}
-
-fn saved() -> Text {
-  read_file("out/results.json") else panic("nothing was saved")
-}
 
 test "right answers are finalized and saved" {
   with_batch(() => {
@@ -199,12 +171,6 @@ const two_members = """
 
   """
 
-fn refused_as_lacking(names: [Str]) -> CommandResult {
-  listed = names.map(name => "\"{name}\"").join(" or ")
-  stderr = "allocate: s.csv has no series {listed}, in which a.csv assigns contracts\n"
-  CommandResult { exit_code: 2, stderr }
-}
-
 test "a misspelled series stops the run, and the corrected file is then accepted" {
   with_batch(() => {
     Exec.only_scripts = true
@@ -221,8 +187,7 @@ test "a misspelled series stops the run, and the corrected file is then accepted
     write_file("a.csv", misspelled)
     write_file("s.csv", two_members)
     expect run_command(run_batch) == refused_as_lacking(["XYZ 45p"])
-    expect Exec.calls.is_empty()
-    scenarios.main_host().run_function(() => { expect not io.exists("out") })
+    expect_nothing_done()
 
     write_file("a.csv", misspelled.replace("45p", "45P"))
     expect run_command(run_batch).exit_code == 1
@@ -290,8 +255,8 @@ test "a run is refused exactly if it assigns contracts in a series with no short
       return
     }
 
-    expect run.exit_code == 2 and run.stdout == "" and Exec.calls.is_empty()
-    scenarios.main_host().run_function(() => { expect not io.exists("out") })
+    expect run.exit_code == 2 and run.stdout == ""
+    expect_nothing_done()
     for series in Spelling.all {
       expect run.stderr.count("\"{series}\"") == if lacking.has(series) { 1 } else { 0 }
     }
@@ -373,27 +338,25 @@ test "bad input or options stop the run before any program starts" {
   with_batch(() => {
     expect run_command("{run_batch} {each("--jobs 0", "--timeout 0s")}").exit_code == 2
     write_file("a.csv", "{assignments}A,M1,1\n")
-    stderr = "allocate: a.csv: line 5: M1 already has an assignment in A\n"
-    expect run_command(run_batch) == CommandResult { exit_code: 2, stderr }
-    expect Exec.calls.is_empty() and read_file("out/results.json") is none
+    expect run_command(run_batch) == refused("a.csv: line 5: M1 already has an assignment in A")
+    expect_nothing_done()
   })
 }
 
 test "a blank open cell stops the run before any program starts" {
   with_batch(() => {
     write_file("a.csv", "series,open,member,contracts\nXYZ 50C,100,ACME,70\nXYZ 45P,,ACME,0\n")
-    stderr = "allocate: a.csv: open: is empty, but must be a whole number, on line 3\n"
-    expect run_command(run_batch) == CommandResult { exit_code: 2, stderr }
-    expect Exec.calls.is_empty() and read_file("out/results.json") is none
+    expect run_command(run_batch)
+      == refused("a.csv: open: is empty, but must be a whole number, on line 3")
+    expect_nothing_done()
   })
 }
 
 test "a heading such as Open stops the run before any program starts" {
   with_batch(() => {
     write_file("a.csv", assignments_with_open.replace("open", "Open"))
-    stderr = "allocate: a.csv: the heading Open has to be written as open\n"
-    expect run_command(run_batch) == CommandResult { exit_code: 2, stderr }
-    expect Exec.calls.is_empty() and read_file("out/results.json") is none
+    expect run_command(run_batch) == refused("a.csv: the heading Open has to be written as open")
+    expect_nothing_done()
   })
 }
 
@@ -411,9 +374,8 @@ test "an invisible character in the heading open stops the run, and is shown" {
     install("ACME", "A1 5\n")
     write_file("a.csv", text)
     write_file("s.csv", misspelled_short)
-    stderr = "allocate: a.csv: the heading {shown} has to be written as open\n"
-    expect run_command(run_batch) == CommandResult { exit_code: 2, stderr }
-    expect Exec.calls.is_empty() and read_file("out/results.json") is none
+    expect run_command(run_batch) == refused("a.csv: the heading {shown} has to be written as open")
+    expect_nothing_done()
   })
 }
 
@@ -430,8 +392,7 @@ test "open is checked after a file's byte-order mark, and beside a longer headin
 }
 
 fn refused_as_cut(file: Str) -> CommandResult {
-  stderr = "allocate: {file}: its last line has no line ending, so it may be cut short\n"
-  CommandResult { exit_code: 2, stderr }
+  refused("{file}: its last line has no line ending, so it may be cut short")
 }
 
 test "a file that stops within its last number is refused" {
@@ -447,8 +408,7 @@ test "a file that stops within its last number is refused" {
       "series,member,account,contracts\nXYZ 50C,ACME,A1,60\nXYZ 50C,ACME,A2,{last_short}",
     )
     expect run_command(run_batch) == refused_as_cut(cut_file)
-    expect run_command(run_review)
-      == CommandResult { exit_code: 2, stderr: "allocate: there are no results in out\n" }
+    expect run_command(run_review) == refused("there are no results in out")
   })
 }
 
@@ -476,8 +436,8 @@ test "wherever a file is cut, it's only used if the cut is between rows" {
       return
     }
 
-    expect run.exit_code == 2 and Exec.calls.is_empty()
-    scenarios.main_host().run_function(() => { expect not io.exists("out") })
+    expect run.exit_code == 2
+    expect_nothing_done()
     if arrived.last() is some(byte) and byte != '\n' { expect run == refused_as_cut(file) }
   })
 }
@@ -485,8 +445,7 @@ test "wherever a file is cut, it's only used if the cut is between rows" {
 test "a whole file that isn't UTF-8 is refused as that" {
   with_batch(() => {
     write_file("a.csv", concat([assignments, [0xe9], ",M1,1\n"]))
-    stderr = "allocate: \"a.csv\": it isn't UTF-8 text\n"
-    expect run_command(run_batch) == CommandResult { exit_code: 2, stderr }
+    expect run_command(run_batch) == refused("\"a.csv\": it isn't UTF-8 text")
   })
 }
 
@@ -639,8 +598,8 @@ test "a folder with another batch's results is refused" {
       ("s.csv", shorts.replace("bob,4", "bob,5")),
     )
     write_file(file, text)
-    stderr = "allocate: out is another batch's: it has A finalized from other input\n"
-    expect run_command(run_batch) == CommandResult { exit_code: 2, stderr }
+    expect run_command(run_batch)
+      == refused("out is another batch's: it has A finalized from other input")
     expect saved() == before
   })
 }
@@ -651,8 +610,8 @@ test "a finalized assignment can't move to another member, even with the same sh
     before = saved()
     write_file("a.csv", assignments.replace("M2", "M3"))
     write_file("s.csv", shorts.replace("M2", "M3"))
-    stderr = "allocate: out is another batch's: it has A finalized from other input\n"
-    expect run_command(run_batch) == CommandResult { exit_code: 2, stderr }
+    expect run_command(run_batch)
+      == refused("out is another batch's: it has A finalized from other input")
     expect saved() == before
   })
 }
@@ -907,8 +866,7 @@ test "a review that can't be printed says so" {
 
 test "there's nothing to review before a run" {
   with_batch(() => {
-    expect run_command(run_review)
-      == CommandResult { exit_code: 2, stderr: "allocate: there are no results in out\n" }
+    expect run_command(run_review) == refused("there are no results in out")
   })
 }
 

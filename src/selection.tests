@@ -1,9 +1,8 @@
 // These tests give --only to the real main, on a simulated machine.
 import exec { Script }
-import io
 import tasks
 import server/scenarios { CommandResult, read_file, run_command, start_command, write_file }
-import ./main
+import ./scenes { expect_nothing_done, install, refused, run_batch, run_review, saved, with_input }
 
 with scenarios
 
@@ -41,45 +40,32 @@ const earlier = `{"series":{`
   + `"reasons":["CEDAR: it has 9 open but its customers are short 4"]}}}`
   + "\n"
 
-const run = "run --assignments a.csv --shorts s.csv --programs /bin --results r"
-const exceptions = "review --results r --exceptions"
+const exceptions = "{run_review} --exceptions"
 
 // Starts with no results, and no member has a program.
-fn with_batch(scene: fn()) {
-  scenarios.run(main.main, autostart: false, () => {
-    write_file("a.csv", assignments)
-    write_file("s.csv", shorts)
+fn with_no_results(scene: fn()) {
+  with_input(assignments, shorts, () => {
     Exec.only_scripts = true
     scene()
   })
 }
 
 fn with_earlier_run(scene: fn()) {
-  with_batch(() => {
-    write_file("r/results.json", earlier)
+  with_no_results(() => {
+    write_file("out/results.json", earlier)
     scene()
   })
 }
 
-fn install(member: Str, output: Str, time: Duration = 1s) {
-  Exec.register("/bin/{member}", Script { steps: [:read_to_end, :sleep(time), :stdout(output)] })
-}
-
-fn saved() -> Text { read_file("r/results.json") else panic("nothing was saved") }
-
 fn held_back(series: Str, reason: Str) -> Text {
   "error: series held back series=\"{series}\" reason=\"{reason}\"\n"
-}
-
-fn refused(message: Str) -> CommandResult {
-  CommandResult { exit_code: 2, stderr: "allocate: {message}\n" }
 }
 
 test "only the named series get new reasons, and only they are logged" {
   with_earlier_run(() => {
     stdout = "1 series finalized, 3 held back\n"
     no_program = "ACME: its program can't be started: no such file or folder"
-    expect run_command("{run} --only \"XYZ 45P\"")
+    expect run_command("{run_batch} --only \"XYZ 45P\"")
       == CommandResult { exit_code: 1, stdout, stderr: held_back("XYZ 45P", no_program) }
 
     report = """
@@ -97,12 +83,12 @@ test "only the named series get new reasons, and only they are logged" {
       """
     expect run_command(exceptions) == CommandResult { exit_code: 1, stdout: report }
 
-    expect run_command(run + ` --only "XYZ 40P" --only "xyz 45p"`)
+    expect run_command(run_batch + ` --only "XYZ 40P" --only "xyz 45p"`)
       == refused(`a.csv has no series "xyz 45p"`)
 
     // One series is named twice, and the other is already finalized.
     stderr = held_back("ABC 1,200P", "BIRCH: it's assigned 11 but its customers are short 10")
-    expect run_command(run + ` --only " ABC 1,200P " --only "XYZ 50C" --only "ABC 1,200P"`)
+    expect run_command(run_batch + ` --only " ABC 1,200P " --only "XYZ 50C" --only "ABC 1,200P"`)
       == CommandResult { exit_code: 1, stdout, stderr }
     expect run_command(exceptions)
       == CommandResult { exit_code: 1, stdout: report.replace("assigned 12", "assigned 11") }
@@ -115,7 +101,7 @@ test "a series that's been fixed doesn't wait for the others' programs" {
     install("ACME", "A1 5\n")
     for member in ["BIRCH", "CEDAR"] { install(member, "", time: 1h) }
     start = Clock.monotonic()
-    expect run_command(run + ` --only "XYZ 45P"`)
+    expect run_command(run_batch + ` --only "XYZ 45P"`)
       == CommandResult { exit_code: 1, stdout: "2 series finalized, 2 held back\n" }
     expect Clock.monotonic() - start < 2s and Exec.calls == [["/bin/ACME"]]
     expect saved().contains(`"allocation":{"A1":5}`)
@@ -124,32 +110,31 @@ test "a series that's been fixed doesn't wait for the others' programs" {
 
 test "naming only a finalized series runs nothing" {
   with_earlier_run(() => {
-    expect run_command(run + ` --only "XYZ 50C"`)
+    expect run_command(run_batch + ` --only "XYZ 50C"`)
       == CommandResult { exit_code: 1, stdout: "1 series finalized, 3 held back\n" }
     expect saved() == earlier
 
     write_file("a.csv", "series,member,contracts,open\nXYZ 50C,ACME,70,100\n")
-    write_file("r/results.json", `{"series":{` + finalized + "}}\n")
-    expect run_command(run + ` --only "XYZ 50C"`)
+    write_file("out/results.json", `{"series":{` + finalized + "}}\n")
+    expect run_command(run_batch + ` --only "XYZ 50C"`)
       == CommandResult { stdout: "1 series finalized, 0 held back\n" }
     expect Exec.calls.is_empty()
   })
 }
 
 test "a name that isn't in the assignments file starts nothing, and creates nothing" {
-  with_batch(() => {
+  with_no_results(() => {
     name = each("xyz 45p", "XYZ", "XYZ  45P", "ABC 1", "XYZ 45P,XYZ 40P", "ACME", "")
-    expect run_command("{run} {each("", `--only "XYZ 40P"`)} --only \" {name}\"")
+    expect run_command("{run_batch} {each("", `--only "XYZ 40P"`)} --only \" {name}\"")
       == refused("a.csv has no series \"{name}\"")
-    expect Exec.calls.is_empty()
-    scenarios.main_host().run_function(() => { expect not io.exists("r") })
+    expect_nothing_done()
   })
 }
 
 test "every unknown name is given once, even one that's in the results and the shorts" {
   with_earlier_run(() => {
     write_file("a.csv", assignments.replace("XYZ 40P,CEDAR,3,4\n", ""))
-    expect run_command(run + ` --only "XYZ 40P" --only "XYZ 45P" --only Q --only "Q "`)
+    expect run_command(run_batch + ` --only "XYZ 40P" --only "XYZ 45P" --only Q --only "Q "`)
       == refused(`a.csv has no series "XYZ 40P" or "Q"`)
     expect Exec.calls.is_empty() and saved() == earlier
   })
@@ -157,7 +142,7 @@ test "every unknown name is given once, even one that's in the results and the s
 
 test "the rows of a series that isn't named are still checked, and compared with the results" {
   with_earlier_run(() => {
-    conflict = "r is another batch's: it has XYZ 50C finalized from other input"
+    conflict = "out is another batch's: it has XYZ 50C finalized from other input"
     (file, text, message) = each(
       ("a.csv", assignments.replace("ACME,70", "ACME,71"), conflict),
       ("a.csv", assignments.replace("XYZ 50C,ACME,70,100\n", ""), conflict),
@@ -165,7 +150,7 @@ test "the rows of a series that isn't named are still checked, and compared with
       ("a.csv", assignments.replace("3,4", "3,"), "a.csv: open: "),
     )
     write_file(file, text)
-    result = run_command(run + ` --only "XYZ 45P"`)
+    result = run_command(run_batch + ` --only "XYZ 45P"`)
     expect result.exit_code == 2 and result.stdout == ""
     expect result.stderr.starts_with("allocate: {message}")
     expect Exec.calls.is_empty() and saved() == earlier
@@ -173,24 +158,25 @@ test "the rows of a series that isn't named are still checked, and compared with
 }
 
 test "an urgent series can go first, and the night isn't done until the rest have been run" {
-  with_batch(() => {
+  with_no_results(() => {
     write_file("a.csv", assignments.replace("BIRCH,11", "BIRCH,10"))
     install("CEDAR", "C1 3\n")
     others = ["XYZ 50C", "XYZ 45P", "ABC 1,200P"]
     reason = "it hasn't been run, since --only didn't name it"
     stdout = "1 series finalized, 3 held back\n"
     stderr = others.map(series => held_back(series, reason)).join("")
-    expect run_command(run + ` --only "XYZ 40P"`) == CommandResult { exit_code: 1, stdout, stderr }
-    expect run_command(run + ` --only "XYZ 40P"`) == CommandResult { exit_code: 1, stdout }
+    expect run_command(run_batch + ` --only "XYZ 40P"`)
+      == CommandResult { exit_code: 1, stdout, stderr }
+    expect run_command(run_batch + ` --only "XYZ 40P"`) == CommandResult { exit_code: 1, stdout }
     expect Exec.calls == [["/bin/CEDAR"]]
 
     report = others.map(series => "{series}: HELD BACK\n  {reason}\n\n").join("") + stdout
     expect run_command(exceptions) == CommandResult { exit_code: 1, stdout: report }
     released = "release 1\n  CEDAR: 1 series\ndraws waiting: 0, series held back: 3\n"
-    expect run_command("release --results r") == CommandResult { exit_code: 1, stdout: released }
+    expect run_command("release --results out") == CommandResult { exit_code: 1, stdout: released }
 
     for member in ["ACME", "BIRCH"] { install(member, "") }
-    rest = run_command(run)
+    rest = run_command(run_batch)
     expect rest.exit_code == 0 and rest.stdout == "4 series finalized, 0 held back\n"
     expect Exec.calls[1..] == [["/bin/ACME"], ["/bin/ACME"], ["/bin/BIRCH"]]
   })
@@ -199,7 +185,7 @@ test "an urgent series can go first, and the night isn't done until the rest hav
 test "a signal holds back the named series, and the others keep their reasons" {
   with_earlier_run(() => {
     install("ACME", "A1 5\n", time: 20s)
-    process = start_command(run + ` --only "XYZ 45P"`)
+    process = start_command(run_batch + ` --only "XYZ 45P"`)
     _ = tasks.sleep(5s)
     process.signal(:term)
     expect process.wait_for_exit(1s) == 143
@@ -213,10 +199,10 @@ test "two runs at once don't share a folder, even for different series" {
     install("ACME", "A1 5\n")
     install("CEDAR", "C1 3\n")
     (first, second) = tasks.all(
-      () => run_command(run + ` --only "XYZ 45P"`),
-      () => run_command(run + ` --only "XYZ 40P"`),
+      () => run_command(run_batch + ` --only "XYZ 45P"`),
+      () => run_command(run_batch + ` --only "XYZ 40P"`),
     )
-    expect [first, second].has(refused("another run is using r")) and Exec.calls.size == 1
+    expect [first, second].has(refused("another run is using out")) and Exec.calls.size == 1
     expect first.stdout + second.stdout == "2 series finalized, 2 held back\n"
   })
 }
@@ -275,7 +261,7 @@ test "a named series comes out as in a full run, and no other is run or changed"
   attempts: [Attempt; 3],
 ) {
   set_time_limit(120s)
-  with_batch(() => {
+  with_no_results(() => {
     var assigned = Map<Text, Int>(), before = Map<Text, Text>()
     for round, attempt in attempts {
       set_up(attempt.rows, round, edit assigned, before)
@@ -285,8 +271,8 @@ test "a named series comes out as in a full run, and no other is run or changed"
 
       started = Exec.calls.size
       only = attempt.only.map(name => " --only {name}").join("")
-      result = run_command("{command} --results r{only}")
-      (after, full) = (outcomes_in("r"), outcomes_in("full"))
+      result = run_command("{command} --results out{only}")
+      (after, full) = (outcomes_in("out"), outcomes_in("full"))
       expect after.keys() == full.keys()
 
       var due = List<List<Text>>()
