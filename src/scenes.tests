@@ -10,6 +10,9 @@ with scenarios
 pub const run_batch = "run --assignments a.csv --shorts s.csv --programs /bin --results out"
 pub const run_review = "review --results out"
 
+// The first release saved this for the batch in example/. Don't make it again.
+pub const first_release: [u8] = embed "golden/first_release.json"
+
 // Starts with these two input files, no results and no programs.
 pub fn with_input(assignments_csv: Str, shorts_csv: Str, scene: fn()) {
   files = [("a.csv", assignments_csv.bytes), ("s.csv", shorts_csv.bytes)]
