@@ -1,67 +1,24 @@
-// These tests take a night's results through the real main, on a simulated machine.
+// The sign and release commands.
 import exec
 import io
 import tasks
 import time
 import server/scenarios { CommandResult, run_command, start_command, write_file }
-import ./scenes { edit_saved, refused, run_batch, run_review, saved, with_input }
+import ./saved_night {
+  cedar_cause, night, night_assignments, night_shorts, run_notice, run_release, sign_birch,
+  sign_cedar, spoil_draw, with_night,
+}
+import ./scenes { edit_saved, refused, run_batch, run_review, saved }
 
 with scenarios
-
-// Saved before there were sign-offs. BIRCH and CEDAR each have a draw, and XYZ 40P is held back.
-const night: [u8] = embed "golden/before_sign_offs.json"
-
-const assignments = """
-  series,member,contracts
-  XYZ 50C,BIRCH,12
-  XYZ 50C,ACME,70
-  "ABC 1,200P",DELTA,0
-  "ABC 1,200P",CEDAR,30
-  "ABC 1,200P",BIRCH,3
-  "ABC 1,200P",ACME,5
-  XYZ 40P,ACME,3
-
-  """
-
-const shorts = """
-  series,member,account,contracts
-  XYZ 50C,BIRCH,B-7,20
-  XYZ 50C,BIRCH,B-9,10
-  XYZ 50C,ACME,A9,60
-  XYZ 50C,ACME,A10,40
-  XYZ 50C,ACME,A3,5
-  "ABC 1,200P",DELTA,D1,4
-  "ABC 1,200P",CEDAR,C-1,25
-  "ABC 1,200P",CEDAR,C-2,25
-  "ABC 1,200P",BIRCH,B-7,8
-  "ABC 1,200P",ACME,A9,5
-  XYZ 40P,ACME,A9,2
-
-  """
-
-const sign_birch = `sign --results out --member BIRCH --by "Night desk"`
-const sign_cedar = "sign --results out --member CEDAR --by Ann"
-const release = "release --results out"
-const notice = "notice --results out --release"
-
-fn with_night(scene: fn()) {
-  with_input(assignments, shorts, () => {
-    Exec.only_scripts = true
-    write_file("out/results.json", night)
-    scene()
-  })
-}
 
 // Runs the batch again with a new series, in which BIRCH's program crashes.
 fn finalize_another_draw() {
   Exec.register("/bin/BIRCH", exec.Script { code: 1 })
-  write_file("a.csv", "{assignments}NEW,BIRCH,1\n")
-  write_file("s.csv", "{shorts}NEW,BIRCH,B-7,1\n")
+  write_file("a.csv", "{night_assignments}NEW,BIRCH,1\n")
+  write_file("s.csv", "{night_shorts}NEW,BIRCH,B-7,1\n")
   expect run_command(run_batch).stdout == "3 series finalized, 1 held back\n"
 }
-
-// Leaves BIRCH's draw in XYZ 50C sound, but not what its seed gives.
-fn spoil_draw() { edit_saved(`"B-7":7,"B-9":5`, `"B-7":8,"B-9":4`) }
 
 const spoiled_log = "error: draw doesn't match its seed "
   + "series=\"XYZ 50C\" member=\"BIRCH\" seed=244273340065226\n"
@@ -130,7 +87,7 @@ test "a draw that doesn't match its seed is logged and left unsigned, and the ot
 
 test "missing or damaged results are refused, and nothing is created" {
   with_night(() => {
-    command = each(sign_birch, release, "{notice} 1")
+    command = each(sign_birch, run_release, "{run_notice} 1")
     write_file("other/note", "")
     for folder in ["absent", "other"] {
       expect run_command(command.replace("--results out", "--results {folder}"))
@@ -159,8 +116,8 @@ test "programs' allocations are released at once, and each draw after its sign-o
       draws waiting: 2, series held back: 1
 
       """
-    expect run_command(release) == CommandResult { exit_code: 1, stdout }
-    expect run_command(release) == CommandResult {
+    expect run_command(run_release) == CommandResult { exit_code: 1, stdout }
+    expect run_command(run_release) == CommandResult {
       exit_code: 1,
       stdout: "nothing to release\ndraws waiting: 2, series held back: 1\n",
     }
@@ -169,7 +126,7 @@ test "programs' allocations are released at once, and each draw after its sign-o
     before = saved()
     expect run_command(run_batch).stdout == "2 series finalized, 1 held back\n"
       and saved() == before
-    expect run_command(release) == CommandResult {
+    expect run_command(run_release) == CommandResult {
       exit_code: 1,
       stdout: "release 2\n  BIRCH: 1 series\ndraws waiting: 1, series held back: 1\n",
     }
@@ -217,19 +174,17 @@ test "programs' allocations are released at once, and each draw after its sign-o
   })
 }
 
-const cedar_cause = "output rejected: the total is 25 but 30 were assigned"
-
 test "release exits with 0 once no draw is waiting and no series is held back" {
   with_night(() => {
     expect run_command(sign_birch).exit_code == 0 and run_command(sign_cedar).exit_code == 0
-    first = run_command(release)
+    first = run_command(run_release)
     expect first.exit_code == 1 and first.stdout.ends_with("waiting: 0, series held back: 1\n")
 
     Exec.register("/bin/ACME", exec.Script { steps: [:stdout("A9 3\n")] })
-    write_file("s.csv", shorts.replace("A9,2", "A9,3"))
+    write_file("s.csv", night_shorts.replace("A9,2", "A9,3"))
     expect run_command(run_batch).exit_code == 0
     for start in ["release 2\n  ACME: 1 series", "nothing to release"] {
-      expect run_command(release)
+      expect run_command(run_release)
         == CommandResult { stdout: "{start}\ndraws waiting: 0, series held back: 0\n" }
     }
   })
@@ -249,7 +204,7 @@ test "a draw that doesn't match its seed is logged and left waiting, even if it'
       draws waiting: 1, series held back: 1
 
       """
-    expect run_command(release) == CommandResult { exit_code: 1, stdout, stderr: spoiled_log }
+    expect run_command(run_release) == CommandResult { exit_code: 1, stdout, stderr: spoiled_log }
   })
 }
 
@@ -265,139 +220,21 @@ test "a sign-off or a release that no command could have made is damage" {
     )
     edit_saved(place, "{place},{added}")
     before = saved()
-    result = run_command(each(release, sign_cedar, run_review, run_batch))
+    result = run_command(each(run_release, sign_cedar, run_review, run_batch))
     expect result.exit_code == 2 and result.stderr.contains("are damaged") and saved() == before
-  })
-}
-
-fn printed(rows: [Text]) -> CommandResult {
-  header = "release,series,member,account,contracts,seed\n"
-  CommandResult { stdout: header + rows.map(row => "{row}\n").join("") }
-}
-
-test "a notice has a row for each account that gets contracts, and stays the same" {
-  with_night(() => {
-    acme: List<Text> = [
-      `1,"ABC 1,200P",ACME,A9,5,`,
-      "1,XYZ 50C,ACME,A10,10,",
-      "1,XYZ 50C,ACME,A9,60,",
-    ]
-    birch: List<Text> = [`1,"ABC 1,200P",BIRCH,B-7,3,`]
-    for command in [release, sign_birch, run_batch, release] {
-      _ = run_command(command)
-      before = saved()
-      expect run_command("{notice} 1 --member ACME") == printed(acme)
-      expect run_command("{notice} 1 --member BIRCH") == printed(birch)
-      expect run_command("{notice} 1 --member DELTA") == printed([])
-      expect run_command("{notice} 1") == printed(acme + birch)
-      expect saved() == before
-    }
-
-    expect run_command("{notice} 2")
-      == printed(["2,XYZ 50C,BIRCH,B-7,7,244273340065226", "2,XYZ 50C,BIRCH,B-9,5,244273340065226"])
-  })
-}
-
-test "there's no notice for a missing release, or for a member who isn't in it" {
-  with_night(() => {
-    expect run_command("{notice} 1") == refused("there's no release 1")
-    expect run_command(release).exit_code == 1
-    for number in [2, 0, -1] {
-      expect run_command("{notice} {number}") == refused("there's no release {number}")
-    }
-
-    for member in ["CEDAR", "acme", "ACM", ""] {
-      expect run_command("{notice} 1 --member '{member}'")
-        == refused("there's no release 1 for {member}")
-    }
-  })
-}
-
-test "a notice quotes only commas and quotes, and names are in the order of their bytes" {
-  with_night(() => {
-    edit_saved(`"XYZ 50C"`, `"ABC 1"`)
-    edit_saved(`"ACME"`, `"acme"`)
-    edit_saved(`"A9"`, `"\"é\""`)
-    edit_saved(`"A10"`, `"='A';#"`)
-    expect run_command(release).stdout.lines()[1..4]
-      == ["  BIRCH: 1 series", "  DELTA: 1 series", "  acme: 2 series"]
-    expect run_command("{notice} 1") == printed([
-      `1,"ABC 1,200P",BIRCH,B-7,3,`,
-      `1,ABC 1,acme,"""é""",60,`,
-      `1,ABC 1,acme,='A';#,10,`,
-      `1,"ABC 1,200P",acme,"""é""",5,`,
-    ])
-  })
-}
-
-test "a draw that was altered after its release isn't sent out with its seed" {
-  with_night(() => {
-    expect run_command(sign_birch).exit_code == 0 and run_command(release).exit_code == 1
-    acme = run_command("{notice} 1 --member ACME")
-    spoil_draw()
-    expect run_command("{notice} 1 {each("", "--member BIRCH")}")
-      == refused("the results in out are damaged: BIRCH's draw in XYZ 50C doesn't match its seed")
-    expect acme.exit_code == 0 and run_command("{notice} 1 --member ACME") == acme
-  })
-}
-
-test "the exceptions are the unsigned draws and the held-back series" {
-  with_night(() => {
-    expect run_command(sign_birch).exit_code == 0
-    if each(true, false) { expect run_command(release).exit_code == 1 }
-    stdout = """
-      ABC 1,200P: finalized
-        CEDAR: 30 assigned, allocated at RANDOM with seed 94401502312008 ({cedar_cause})
-          account  short  allocated
-          C-1         25         15
-          C-2         25         15
-
-      XYZ 40P: HELD BACK
-        ACME: it's assigned 3 but its customers are short 2
-
-      2 series finalized, 1 held back
-
-      """
-    expect run_command("{run_review} --exceptions") == CommandResult { exit_code: 1, stdout }
-  })
-}
-
-test "the exceptions end as the full review does, and include a released draw that's wrong" {
-  with_night(() => {
-    write_file("out/results.json", saved().cut_text(`,"XYZ 40P"`).0 + `}}`)
-    summary = "2 series finalized, 0 held back\n"
-    unsigned = run_command("{run_review} --exceptions")
-    expect unsigned.exit_code == 0 and unsigned.stdout.count("at RANDOM") == 2
-
-    for command in [sign_birch, sign_cedar, release] { expect run_command(command).exit_code == 0 }
-    expect run_command("{run_review} --exceptions") == CommandResult { stdout: summary }
-
-    spoil_draw()
-    stdout = """
-      XYZ 50C: finalized
-        BIRCH: 12 assigned, allocated at RANDOM with seed 244273340065226 (timed out after 2s)
-          WRONG: that seed gives a different allocation
-          signed off by Night desk
-          in release 1
-          account  short  allocated
-          B-7         20          8
-          B-9         10          4
-
-      {summary}random allocations that don't match their seeds: 1
-
-      """
-    expect run_command("{run_review} --exceptions") == CommandResult { exit_code: 1, stdout }
   })
 }
 
 test "sign and release save all or nothing" {
   set_time_limit(120s)
-  with_night(() => scenarios.check_all_or_nothing(each(sign_birch, release), reads: [run_review]))
+  with_night(() => scenarios.check_all_or_nothing(each(sign_birch, run_release), reads: [
+    run_review,
+  ]))
 }
 
 test "what sign or release has printed survives whatever fails" {
   with_night(() => {
-    (command, line) = each((sign_birch, "signed off by Night desk"), (release, "in release 1"))
+    (command, line) = each((sign_birch, "signed off by Night desk"), (run_release, "in release 1"))
     result = simulate(() => run_command(command))
     if result.stdout != "" { expect run_command(run_review).stdout.contains(line) }
   })
@@ -407,11 +244,11 @@ test "two commands at once end as if one had come first" {
   set_time_limit(120s)
   with_night(() => {
     (first, second) = each(
-      (release, release),
-      (release, sign_birch),
-      (sign_birch, release),
+      (run_release, run_release),
+      (run_release, sign_birch),
+      (sign_birch, run_release),
       (sign_birch, sign_cedar),
-      (release, "{notice} 1"),
+      (run_release, "{run_notice} 1"),
     )
     scenarios.check_concurrent(first, second, reads: [run_review], busy: ["another run is using"])
   })
@@ -419,18 +256,18 @@ test "two commands at once end as if one had come first" {
 
 test "during a run, notice works but sign and release are refused" {
   with_night(() => {
-    expect run_command(release).exit_code == 1
-    sent = run_command("{notice} 1")
+    expect run_command(run_release).exit_code == 1
+    sent = run_command("{run_notice} 1")
     before = saved()
 
     Exec.register("/bin/ACME", exec.Script { steps: [:sleep(20s)] })
     process = start_command(run_batch)
     _ = tasks.sleep(5s)
-    for command in [sign_birch, release] {
+    for command in [sign_birch, run_release] {
       expect run_command(command) == refused("another run is using out")
     }
 
-    expect sent.exit_code == 0 and run_command("{notice} 1") == sent
+    expect sent.exit_code == 0 and run_command("{run_notice} 1") == sent
     expect process.wait_for_exit(1m) == 1 and saved() == before
   })
 }
@@ -438,7 +275,7 @@ test "during a run, notice works but sign and release are refused" {
 test "sign and release print nothing if they can't save" {
   with_night(() => {
     scenarios.set_disk_fault(:full)
-    result = run_command(each(sign_birch, release))
+    result = run_command(each(sign_birch, run_release))
     expect result.exit_code == 3 and result.stdout == "" and saved().bytes == night
     expect result.stderr.starts_with("allocate: the results may not have been saved: ")
   })
@@ -448,9 +285,9 @@ test "a command that can't print says what it had done" {
   with_night(() => {
     for (command, message) in [
       (sign_birch, "1 signed off, but the summary was lost"),
-      (release, "release 1 was saved, but the summary was lost"),
-      (release, "there was nothing to release, but the summary was lost"),
-      ("{notice} 1", "the notice is incomplete"),
+      (run_release, "release 1 was saved, but the summary was lost"),
+      (run_release, "there was nothing to release, but the summary was lost"),
+      ("{run_notice} 1", "the notice is incomplete"),
     ] {
       process = start_command(command, has_piped_output: true)
       process.close_output()

@@ -1,5 +1,6 @@
 // The review command.
 import server/scenarios { CommandResult, run_command, start_command, write_file }
+import ./saved_night { cedar_cause, run_release, sign_birch, sign_cedar, spoil_draw, with_night }
 import ./scenes {
   first_release, install, refused, run_batch, run_review, saved, shorts, with_batch,
 }
@@ -95,5 +96,57 @@ test "a review that can't be printed says so" {
 test "there's nothing to review before a run" {
   with_batch(() => {
     expect run_command(run_review) == refused("there are no results in out")
+  })
+}
+
+test "the exceptions are the unsigned draws and the held-back series" {
+  with_night(() => {
+    expect run_command(sign_birch).exit_code == 0
+    if each(true, false) { expect run_command(run_release).exit_code == 1 }
+    stdout = """
+      ABC 1,200P: finalized
+        CEDAR: 30 assigned, allocated at RANDOM with seed 94401502312008 ({cedar_cause})
+          account  short  allocated
+          C-1         25         15
+          C-2         25         15
+
+      XYZ 40P: HELD BACK
+        ACME: it's assigned 3 but its customers are short 2
+
+      2 series finalized, 1 held back
+
+      """
+    expect run_command("{run_review} --exceptions") == CommandResult { exit_code: 1, stdout }
+  })
+}
+
+test "the exceptions end as the full review does, and include a released draw that's wrong" {
+  with_night(() => {
+    write_file("out/results.json", saved().cut_text(`,"XYZ 40P"`).0 + `}}`)
+    summary = "2 series finalized, 0 held back\n"
+    unsigned = run_command("{run_review} --exceptions")
+    expect unsigned.exit_code == 0 and unsigned.stdout.count("at RANDOM") == 2
+
+    for command in [sign_birch, sign_cedar, run_release] {
+      expect run_command(command).exit_code == 0
+    }
+
+    expect run_command("{run_review} --exceptions") == CommandResult { stdout: summary }
+
+    spoil_draw()
+    stdout = """
+      XYZ 50C: finalized
+        BIRCH: 12 assigned, allocated at RANDOM with seed 244273340065226 (timed out after 2s)
+          WRONG: that seed gives a different allocation
+          signed off by Night desk
+          in release 1
+          account  short  allocated
+          B-7         20          8
+          B-9         10          4
+
+      {summary}random allocations that don't match their seeds: 1
+
+      """
+    expect run_command("{run_review} --exceptions") == CommandResult { exit_code: 1, stdout }
   })
 }
