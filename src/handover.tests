@@ -59,6 +59,14 @@ test "a sign-off needs a name that a series could have" {
   })
 }
 
+test "a name with an invisible character is refused as that" {
+  with_night(() => {
+    rule = "can't be blank, or have invisible or control characters, such as a byte-order mark"
+    expect run_command("sign --results out --member BIRCH --by 'Night\u{200b}desk'")
+      == refused("--by: {rule} (see --help)")
+  })
+}
+
 test "a retry keeps a sign-off, and a draw that it finalizes needs its own" {
   with_night(() => {
     expect run_command(sign_birch).exit_code == 0
@@ -205,6 +213,68 @@ test "a draw that doesn't match its seed is logged and left waiting, even if it'
 
       """
     expect run_command(run_release) == CommandResult { exit_code: 1, stdout, stderr: spoiled_log }
+  })
+}
+
+// BIRCH's draw in XYZ 45P isn't what its seed gives.
+const one_wrong_draw = `{"series":{"XYZ 50C":{"status":"finalized",`
+  + `"at":"2027-01-07T12:30:56.783014Z","shares":[`
+  + `{"assignment":{"member":"BIRCH","contracts":12,"shorts":{"B-7":20,"B-9":10}},`
+  + `"allocation":{"B-7":7,"B-9":5},`
+  + `"fallback":{"cause":"timed out after 2s","seed":244273340065226}},`
+  + `{"assignment":{"member":"DELTA","contracts":0,"shorts":{"D1":4}},"allocation":{}}]},`
+  + `"XYZ 45P":{"status":"finalized","at":"2027-01-07T12:30:56.783014Z","shares":[`
+  + `{"assignment":{"member":"BIRCH","contracts":30,"shorts":{"C-1":25,"C-2":25}},`
+  + `"allocation":{"C-1":16,"C-2":14},`
+  + `"fallback":{"cause":"crashed with exit code 1","seed":94401502312008}},`
+  + `{"assignment":{"member":"ACME","contracts":5,"shorts":{"A1":5}},"allocation":{"A1":5}}]}}}`
+
+test "a wrong draw waits by itself, while the member's other draw is signed off and released" {
+  with_night(() => {
+    write_file("out/results.json", one_wrong_draw)
+    stderr = "error: draw doesn't match its seed "
+      + "series=\"XYZ 45P\" member=\"BIRCH\" seed=94401502312008\n"
+    expect run_command(sign_birch)
+      == CommandResult { exit_code: 1, stdout: "BIRCH: 1 signed off\n", stderr }
+
+    stdout = """
+      release 1
+        ACME: 1 series
+        BIRCH: 1 series
+        DELTA: 1 series
+      draws waiting: 1, series held back: 0
+
+      """
+    expect run_command(run_release) == CommandResult { exit_code: 1, stdout, stderr }
+
+    report = """
+      XYZ 45P: finalized
+        BIRCH: 30 assigned, allocated at RANDOM with seed 94401502312008 (crashed with exit code 1)
+          WRONG: that seed gives a different allocation
+          account  short  allocated
+          C-1         25         16
+          C-2         25         14
+
+      2 series finalized, 0 held back
+      random allocations that don't match their seeds: 1
+
+      """
+    expect run_command("{run_review} --exceptions")
+      == CommandResult { exit_code: 1, stdout: report }
+    expect run_command("{run_notice} 1 --member DELTA")
+      == CommandResult { stdout: "release,series,member,account,contracts,seed\n" }
+  })
+}
+
+test "results that have release 2 but no release 1 are damaged" {
+  with_night(() => {
+    results = `{"series":{"XYZ 45P":{"status":"finalized","at":"2027-01-07T12:30:56.783014Z",`
+      + `"shares":[{"assignment":{"member":"ACME","contracts":5,"shorts":{"A1":5}},`
+      + `"allocation":{"A1":5},"release":2},`
+      + `{"assignment":{"member":"DELTA","contracts":1,"shorts":{"D1":4}},"allocation":{"D1":1}}]}}}`
+    write_file("out/results.json", results)
+    expect run_command(run_release)
+      == refused("the results in out are damaged: a release is missing")
   })
 }
 

@@ -41,6 +41,7 @@ const earlier = `{"series":{`
   + "\n"
 
 const exceptions = "{run_review} --exceptions"
+const not_named = "it hasn't been run, since --only didn't name it"
 
 // Starts with no results, and no member has a program.
 fn with_no_results(scene: fn()) {
@@ -162,15 +163,14 @@ test "an urgent series can go first, and the night isn't done until the rest hav
     write_file("a.csv", assignments.replace("BIRCH,11", "BIRCH,10"))
     install("CEDAR", "C1 3\n")
     others = ["XYZ 50C", "XYZ 45P", "ABC 1,200P"]
-    reason = "it hasn't been run, since --only didn't name it"
     stdout = "1 series finalized, 3 held back\n"
-    stderr = others.map(series => held_back(series, reason)).join("")
+    stderr = others.map(series => held_back(series, not_named)).join("")
     expect run_command(run_batch + ` --only "XYZ 40P"`)
       == CommandResult { exit_code: 1, stdout, stderr }
     expect run_command(run_batch + ` --only "XYZ 40P"`) == CommandResult { exit_code: 1, stdout }
     expect Exec.calls == [["/bin/CEDAR"]]
 
-    report = others.map(series => "{series}: HELD BACK\n  {reason}\n\n").join("") + stdout
+    report = others.map(series => "{series}: HELD BACK\n  {not_named}\n\n").join("") + stdout
     expect run_command(exceptions) == CommandResult { exit_code: 1, stdout: report }
     released = "release 1\n  CEDAR: 1 series\ndraws waiting: 0, series held back: 3\n"
     expect run_command("release --results out") == CommandResult { exit_code: 1, stdout: released }
@@ -179,6 +179,50 @@ test "an urgent series can go first, and the night isn't done until the rest hav
     rest = run_command(run_batch)
     expect rest.exit_code == 0 and rest.stdout == "4 series finalized, 0 held back\n"
     expect Exec.calls[1..] == [["/bin/ACME"], ["/bin/ACME"], ["/bin/BIRCH"]]
+  })
+}
+
+// The headings are padded, and two are only like open, so their cells aren't checked.
+test "the results keep the batch's order, and the log has the series that weren't named first" {
+  with_no_results(() => {
+    headings = "series\t, member ,contracts,opne,\u{43e}pen"
+    rows = "XYZ 50C,ACME,5,99,99\nXYZ 45P,BIRCH,5,99,99\nXYZ 40P,ACME,1,99,99\n"
+    write_file("a.csv", "{headings}\n{rows}")
+    write_file(
+      "s.csv",
+      "series,member,account,contracts\nXYZ 40P,ACME,A1,2\nXYZ 45P,BIRCH,B1,4\nXYZ 50C,ACME,A1,6\n",
+    )
+    too_few = "BIRCH: it's assigned 5 but its customers are short 4"
+    stderr = held_back("XYZ 50C", not_named)
+      + held_back("XYZ 40P", not_named)
+      + held_back("XYZ 45P", too_few)
+    expect run_command(run_batch + ` --only "XYZ 45P"`)
+      == CommandResult { exit_code: 1, stdout: "0 series finalized, 3 held back\n", stderr }
+
+    stdout = """
+      XYZ 50C: HELD BACK
+        {not_named}
+
+      XYZ 45P: HELD BACK
+        {too_few}
+
+      XYZ 40P: HELD BACK
+        {not_named}
+
+      0 series finalized, 3 held back
+
+      """
+    expect run_command(run_review) == CommandResult { exit_code: 1, stdout }
+  })
+}
+
+test "a series that wasn't named is logged before any program has ended" {
+  with_no_results(() => {
+    install("CEDAR", "C1 3\n", time: 20s)
+    process = start_command(run_batch + ` --only "XYZ 40P"`)
+    _ = tasks.sleep(5s)
+    expect process.stderr().count(not_named) == 3
+    expect process.wait_for_exit(1m) == 1 and process.stderr().count(not_named) == 3
   })
 }
 
