@@ -1,5 +1,6 @@
 #!/bin/sh
 # Runs the built program, $PROGRAM, with real member programs that misbehave in various ways.
+# Stalls of the runner itself are tested in stalls.py.
 set -eu
 
 expect_exit() {
@@ -25,9 +26,17 @@ member() {
   printf '%s\n' "S-$1,$1,ann,6" "S-$1,$1,bob,4" >> shorts.csv
 }
 
+run='run --assignments assignments.csv --shorts shorts.csv --programs programs --results results'
+
+# run_batch [OPTION...] runs the batch. The options replace a short time limit and 16 jobs.
 run_batch() {
-  "$PROGRAM" run --assignments assignments.csv --shorts shorts.csv --programs programs \
-    --results results --timeout 3s --jobs 16
+  if [ $# = 0 ]; then set -- --timeout 3s --jobs 16; fi
+  "$PROGRAM" $run "$@"
+}
+
+# start_batch [OPTION...] starts a run in the background, and leaves its process id in $!.
+start_batch() {
+  "$PROGRAM" $run "$@" > stdout 2> stderr &
 }
 
 # wait_until COMMAND... waits for the command to succeed, for up to 30 seconds.
@@ -100,8 +109,7 @@ expect_exit 3 eval 'run_batch > /dev/full'
 
 # SIGTERM holds back what's unfinished, and leaves no program running.
 member stuck 'echo $$ > stuck.pid; exec sleep 600'
-"$PROGRAM" run --assignments assignments.csv --shorts shorts.csv --programs programs \
-  --results results --timeout 60s > stdout 2> stderr &
+start_batch --timeout 60s
 terminate_after $! test -s stuck.pid
 expect_text stdout '9 series finalized, 2 held back'
 expect_text results/results.json 'stuck: the run was interrupted'
@@ -164,8 +172,7 @@ expect_text stderr "reason=\"folder: its program can't be started: access is den
 # A shutdown signals every process, and may reach a program just before the runner.
 new_batch ../shutdown
 member victim 'echo $$ > victim.pid; exec sleep 600'
-"$PROGRAM" run --assignments assignments.csv --shorts shorts.csv --programs programs \
-  --results results > stdout 2> stderr &
+start_batch
 wait_until test -s victim.pid
 kill -TERM "$(cat victim.pid)"
 sleep 0.05
@@ -178,8 +185,7 @@ new_batch ../many
 for n in $(seq 100); do member "early$n" "read -r line; : > fed; $answer"; done
 member middle "test -e fed && { $answer; }"
 for n in $(seq 100); do member "late$n" "$answer"; done
-expect_exit 0 "$PROGRAM" run --assignments assignments.csv --shorts shorts.csv --programs programs \
-  --results results --jobs 201
+expect_exit 0 run_batch --jobs 201
 diff /dev/null stderr
 
 # SIGTERM during a long draw lets it finish. The first series' seed is logged just before it begins.
@@ -187,31 +193,10 @@ new_batch ../long
 member crashes 'exit 1'
 echo long,crashes,400000000 >> assignments.csv
 printf '%s\n' long,crashes,ann,400000000 long,crashes,bob,400000000 >> shorts.csv
-"$PROGRAM" run --assignments assignments.csv --shorts shorts.csv --programs programs \
-  --results results > stdout 2> stderr &
+start_batch
 terminate_after $! grep -qs 'random fallback' stderr
 expect_text stdout '2 series finalized, 0 held back'
 expect_text results/results.json '"long":{"status":"finalized"'
-
-# A program with more input than a pipe holds has to wait while the runner is suspended.
-new_batch ../suspended
-member big "touch started; sleep 1; cat > /dev/null; $answer"
-seq -f S-big,big,other%g,1 20000 >> shorts.csv
-"$PROGRAM" run --assignments assignments.csv --shorts shorts.csv --programs programs \
-  --results results --timeout 4s > stdout 2> stderr &
-wait_until test -e started
-kill -STOP $!
-sleep 5
-kill -CONT $!
-wait $!
-diff /dev/null stderr
-
-# So it does while the runner waits for its log to be read, as by a pager.
-rm -r results
-for n in $(seq 200); do member "crashes$n" 'printf %0500d 0 >&2; exit 1'; done
-run_batch 2>&1 | { sleep 6; cat > log; }
-expect_text log '201 series finalized, 0 held back'
-if grep 'member="big"' log; then echo "the runner's wait was counted against a program"; exit 1; fi
 
 # A program's output may still be on its way through a helper, such as tee, when the program exits.
 new_batch ../helpers
@@ -244,8 +229,7 @@ for n in $(seq 40); do member "blocked$n" ': > started; exec sleep 600'; done
 chmod -x programs/*
 expect_exit 1 run_batch
 chmod +x programs/*
-expect_exit 1 "$PROGRAM" run --assignments assignments.csv --shorts shorts.csv --programs programs \
-  --results results --only S-fixed
+expect_exit 1 run_batch --only S-fixed
 expect_text stdout '1 series finalized, 40 held back'
 diff /dev/null stderr
 test ! -e started

@@ -56,13 +56,16 @@ class Run:
             self.process.kill()
 
     def check(self):
-        summary, _ = self.process.communicate(timeout=60)
+        summary, log = self.process.communicate(timeout=60)
         assert summary == f"{len(self.members)} series finalized, 0 held back\n", summary
+        assert self.process.returncode == 0, self.process.returncode
+        assert log == "" or CRASHES[0] in self.members, log
         with open(f"{self.folder}/results/results.json") as file:
             outcomes = json.load(file)["series"].values()
         for (member, _, size), outcome in zip(self.members, outcomes, strict=True):
             [share] = outcome["shares"]
             if member != "CRASH":
+                assert f'member="{member}"' not in log, member
                 assert "fallback" not in share, f"{member}: {share['fallback']['cause']}"
                 assert share["allocation"] == dict.fromkeys(accounts(size), 1), member
 
@@ -73,6 +76,8 @@ def accounts(size):
 
 ANSWER = """awk '$1 == "short" { print $2, 1 }'"""
 BIG = ("BIG", f'exec > >(tee answers); a=$({ANSWER}); sleep 1; echo "$a"', 6000)
+# This has more input than a pipe holds, so it has to wait while the runner is stalled.
+LATE_READER = ("LATE_READER", f'sleep 1; a=$({ANSWER}); echo "$a"', 20_000)
 QUICK = ("QUICK", "echo account00001 1", 1)
 CRASHES = [("CRASH", "printf %0500d 0 >&2; exit 1", 1)] * 200
 
@@ -102,8 +107,14 @@ def suspend_once(run):
     run.suspend(3)
 
 
+def suspend_past_limit(run):
+    run.wait_for_members()
+    run.suspend(5)
+
+
+# A pager may do this.
 def leave_log_unread(run):
-    time.sleep(5)
+    time.sleep(6)
 
 
 # The runner spends nearly all of six seconds in stalls of this length.
@@ -159,6 +170,8 @@ def stall(case):
 cases = [
     (Run([BIG], ""), suspend_once),
     (Run([BIG] + CRASHES, ""), leave_log_unread),
+    (Run([LATE_READER], "--timeout 4s"), suspend_past_limit),
+    (Run([LATE_READER] + CRASHES, "--timeout 3s --jobs 16"), leave_log_unread),
     (Run([QUICK] * 3000, "--timeout 2s"), stop_group_often),
 ]
 
