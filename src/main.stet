@@ -17,6 +17,7 @@ import ./review
 import ./selection { Selection, is_asked_for }
 import ./settling
 import ./shares { SignOff, is_fresh }
+import ./stops { Stop, needs_attention }
 import ./store { Locked }
 
 // Divides assigned option contracts among each clearing member's customers.
@@ -79,13 +80,6 @@ SignOptions is cli.Cli {
 ReleaseOptions is cli.Cli { results as "--results FOLDER" }
 NoticeOptions is cli.Cli { results as "--results FOLDER", member as "--member NAME" }
 
-const needs_attention: u8 = 1
-const not_started: u8 = 2
-const output_lost: u8 = 3
-
-// A reason to stop, with a message for the operator.
-data Stop { exit_code: u8 = not_started, message: Text }
-
 // Only a command that has locked the folder writes there, and only by saving its results. That says
 // nothing about what the members' programs do.
 claim never uses files except [
@@ -124,30 +118,30 @@ spec fn has_every_assigned_series() -> Bool {
 }
 
 // What's saved has every series, allocation, sign-off and release that was saved before.
-claim before Locked.save(folder, saved) {
-  last Locked.load(folder) returned loaded
+claim before Locked.save(locked, saved) {
+  last Locked.load(locked) returned loaded
     and if loaded is some(was) { keeps_allocations(was, saved) }
 }
 
 // Nothing joins an earlier release. With the claim above, that means that a release never changes.
-claim before Locked.save(folder, saved) {
-  last Locked.load(folder) returned loaded
+claim before Locked.save(locked, saved) {
+  last Locked.load(locked) returned loaded
     and if loaded is some(was) { keeps_releases_closed(was, saved) }
 }
 
 // A sign-off or a release is made from the results as they were loaded, and is all that's changed.
-claim before Locked.save(folder, saved) {
+claim before Locked.save(locked, saved) {
   if Results.sign called {
-    last Locked.load(folder) returned loaded
+    last Locked.load(locked) returned loaded
       and last Results.sign(_, member, sign_off) returned _
       and loaded is some(was)
       and is_sign_off_of(was, saved, member, sign_off)
   }
 }
 
-claim before Locked.save(folder, saved) {
+claim before Locked.save(locked, saved) {
   if Results.release called {
-    last Locked.load(folder) returned loaded
+    last Locked.load(locked) returned loaded
       and last Results.release returned number
       and loaded is some(was)
       and is_release_of(was, saved, number)
@@ -155,10 +149,10 @@ claim before Locked.save(folder, saved) {
 }
 
 // Any other save leaves the finalized series unchanged, and signs off and releases nothing.
-claim before Locked.save(folder, saved) {
+claim before Locked.save(locked, saved) {
   Results.sign called
     or Results.release called
-    or (last Locked.load(folder) returned loaded and match loaded {
+    or (last Locked.load(locked) returned loaded and match loaded {
       some(was) => keeps_outcomes(was, saved) and adds_only_fresh(was, saved)
       none => every_share(saved, is_fresh)
     })
@@ -252,8 +246,8 @@ fn finalize_batch(options: RunOptions) -> u8 {
   check_names(options.only, all_series, options.assignments.path())
 
   path = options.results.path()
-  folder = store.lock(path) catch e { fail not_locked(path, e) }
-  var results = load(path, () => folder.load()) else Results.new()
+  locked = store.lock(path)
+  var results = locked.load() else Results.new()
   if results.find_conflict(all_series) is some(name) {
     message = "{path.display()} is another batch's: it has {name} finalized from other input"
     fail Stop { message }
@@ -283,8 +277,8 @@ fn finalize_batch(options: RunOptions) -> u8 {
   }
 
   tasks.uncanceled(forever, () => {
-    save(folder, results)
-    print_summary("{review.summary(results)}\n")
+    locked.save(results)
+    stops.print_summary("{review.summary(results)}\n", "the results were saved")
   })
 
   if results.held_count() == 0 { 0 } else { needs_attention }
@@ -304,9 +298,9 @@ fn has_no_series(file: Path, names: [Text]) -> Text {
 fn sign(options: SignOptions) -> u8 {
   claim before Results.sign(_, member, _) { member == options.member }
 
-  (path, member) = (options.results.path(), options.member)
-  folder = lock_existing(path)
-  var results = load(path, () => folder.load()) else fail no_results(path)
+  member = options.member
+  locked = store.lock_existing(options.results.path())
+  var results = locked.load_existing()
   signed = results.sign(member, SignOff { by: options.by.trim(), at: Clock.now() })
   refused = handover.log_wrong_draws(results, share => {
     share.assignment.member == member and share.is_unsigned_draw()
@@ -314,60 +308,51 @@ fn sign(options: SignOptions) -> u8 {
 
   if signed == 0 and refused == 0 { fail Stop { message: "{member} has no unsigned draw" } }
 
-  if signed > 0 { save(folder, results) }
-  print_summary("{member}: {signed} signed off\n", "{signed} signed off")
+  if signed > 0 { locked.save(results) }
+  stops.print_summary("{member}: {signed} signed off\n", "{signed} signed off")
   if refused == 0 { 0 } else { needs_attention }
 }
 
 fn release(path: Path) -> u8 {
   // A release is only announced once it's saved.
-  claim before print_summary(_, _) {
+  claim before stops.print_summary(_, _) {
     last Results.release returned number and (number is none or Locked.save returned _)
   }
 
-  folder = lock_existing(path)
-  var results = load(path, () => folder.load()) else fail no_results(path)
+  locked = store.lock_existing(path)
+  var results = locked.load_existing()
   released = results.release()
   _ = handover.log_wrong_draws(results, share => share.release is none)
 
   (waiting, held) = (handover.count_unreleased(results), results.held_count())
   remaining = "draws waiting: {waiting}, series held back: {held}\n"
   if released is some(number) {
-    save(folder, results)
+    locked.save(results)
 
     // Asking again won't give this number, and staff need it for the notices.
-    print_summary(
+    stops.print_summary(
       handover.describe_release(results, number) + remaining,
       "release {number} was saved",
     )
   } else {
-    print_summary("nothing to release\n{remaining}", "there was nothing to release")
+    stops.print_summary("nothing to release\n{remaining}", "there was nothing to release")
   }
 
   if waiting == 0 and held == 0 { 0 } else { needs_attention }
 }
 
-fn print_summary(summary: Str, done: Str = "the results were saved") {
-  io.write_stdout(summary) catch e {
-    fail Stop { exit_code: output_lost, message: "{done}, but the summary was lost: {e}" }
-  }
-}
-
-fn print_review(folder: Path, only_exceptions: Bool) -> u8 {
-  results = load(folder, () => store.peek(folder)) else fail no_results(folder)
+fn print_review(path: Path, only_exceptions: Bool) -> u8 {
+  results = store.peek(path)
   report = review.report(results, only_exceptions)
-  io.write_stdout(report.text) catch e {
-    fail Stop { exit_code: output_lost, message: "the report is incomplete: {e}" }
-  }
-
+  stops.print(report.text, "the report is incomplete")
   if results.held_count() == 0 and report.wrong_draws == 0 { 0 } else { needs_attention }
 }
 
 fn print_notice(options: NoticeOptions) -> u8 {
-  (folder, number) = (options.results.path(), options.release)
-  results = load(folder, () => store.peek(folder)) else fail no_results(folder)
+  (path, number) = (options.results.path(), options.release)
+  results = store.peek(path)
   notice = notices.collect(results, number, options.member) catch draw {
-    fail damaged(folder, "{draw.member}'s draw in {draw.series} doesn't match its seed")
+    fail store.damaged(path, "{draw.member}'s draw in {draw.series} doesn't match its seed")
   }
 
   if notice.is_empty() {
@@ -375,10 +360,7 @@ fn print_notice(options: NoticeOptions) -> u8 {
     fail Stop { message: "there's no release {number}{whose}" }
   }
 
-  io.write_stdout(notices.to_csv(number, notice)) catch e {
-    fail Stop { exit_code: output_lost, message: "the notice is incomplete: {e}" }
-  }
-
+  stops.print(notices.to_csv(number, notice), "the notice is incomplete")
   0
 }
 
@@ -423,37 +405,4 @@ fn read_whole_lines(file: Path) -> Text {
   }
 
   contents.into_text() else fail io.error(file, :not_utf8)
-}
-
-fn lock_existing(path: Path) -> Locked {
-  folder = store.lock_existing(path) catch e { fail not_locked(path, e) }
-  folder else fail no_results(path)
-}
-
-fn not_locked(folder: Path, cause: io.Error) -> Stop {
-  is_busy = cause.reason is :busy
-  Stop { message: if is_busy { "another run is using {folder.display()}" } else { "{cause}" } }
-}
-
-fn no_results(folder: Path) -> Stop {
-  Stop { message: "there are no results in {folder.display()}" }
-}
-
-fn damaged(folder: Path, cause: Str) -> Stop {
-  Stop { message: "the results in {folder.display()} are damaged: {cause}" }
-}
-
-fn load(folder: Path, read_results: fn() -> Results? fails io.Error | store.Damaged) -> Results? {
-  read_results() catch e {
-    fail match e {
-      io.Error(cause) => Stop { message: "{cause}" }
-      store.Damaged(damage) => damaged(folder, damage.cause)
-    }
-  }
-}
-
-fn save(folder: Locked, results: Results) {
-  folder.save(results) catch e {
-    fail Stop { exit_code: output_lost, message: "the results may not have been saved: {e}" }
-  }
 }
