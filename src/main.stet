@@ -7,6 +7,7 @@ import system
 import tasks
 import ./batch { Series }
 import ./handover
+import ./input
 import ./notices
 import ./programs { Ending, Job }
 import ./results {
@@ -109,7 +110,7 @@ claim before programs.run_all(_, _) { has_every_assigned_series() }
 
 spec fn has_every_assigned_series() -> Bool {
   last batch.read_shorts(_) returned shorts
-    and last read_batch returned all_series
+    and last input.read_batch returned all_series
     and every series in all_series {
       every assignment in series.assignments {
         assignment.contracts == 0 or any key in shorts.keys() { key.0 == series.name }
@@ -164,7 +165,7 @@ claim before programs.run_all(_, _) { has_known_names() }
 
 spec fn has_known_names() -> Bool {
   last cli.read<Command>(_, _, _, _, _) returned :run(options)
-    and last read_batch returned all_series
+    and last input.read_batch returned all_series
     and selection.are_known(options.only, all_series)
 }
 
@@ -180,7 +181,7 @@ claim before Locked.save(_, saved) {
   Results.sign called
     or Results.release called
     or (last cli.read<Command>(_, _, _, _, _) returned :run(options)
-      and last read_batch returned all_series
+      and last input.read_batch returned all_series
       and last Locked.load returned loaded
       and last programs.run_all(jobs, _) returned endings
       and is_batch_done(all_series, options.only, loaded, jobs, endings, saved))
@@ -242,16 +243,11 @@ fn run(options: RunOptions) -> u8 {
 }
 
 fn finalize_batch(options: RunOptions) -> u8 {
-  all_series = read_batch(options.assignments.path(), options.shorts.path())
-  check_names(options.only, all_series, options.assignments.path())
-
+  all_series = input.read_batch(options.assignments.path(), options.shorts.path(), options.only)
   path = options.results.path()
   locked = store.lock(path)
   var results = locked.load() else Results.new()
-  if results.find_conflict(all_series) is some(name) {
-    message = "{path.display()} is another batch's: it has {name} finalized from other input"
-    fail Stop { message }
-  }
+  input.refuse_other_batch(all_series, results, path)
 
   // A series that's skipped was finalized from this input, and settling the rest leaves it so.
   spec before = results
@@ -282,17 +278,6 @@ fn finalize_batch(options: RunOptions) -> u8 {
   })
 
   if results.held_count() == 0 { 0 } else { needs_attention }
-}
-
-fn check_names(only: [Text], all_series: [Series], assignments_file: Path) {
-  unknown = selection.unknown_names(only, all_series)
-  if not unknown.is_empty() {
-    fail Stop { message: has_no_series(assignments_file, unknown) }
-  }
-}
-
-fn has_no_series(file: Path, names: [Text]) -> Text {
-  "{file.display()} has no series {names.map(name => "\"{name}\"").join(" or ")}"
 }
 
 fn sign(options: SignOptions) -> u8 {
@@ -372,37 +357,4 @@ fn run_programs(all_series: [Series], options: RunOptions) -> List<Ending> {
   }
 
   programs.run_all(settling.jobs_for(all_series), limits)
-}
-
-fn read_batch(assignments_file: Path, shorts_file: Path) -> List<Series> {
-  var shorts = read_csv(shorts_file, batch.read_shorts)
-  shorted = batch.series_names(shorts)
-  all_series = read_csv(assignments_file, text => batch.read_assignments(text, edit shorts))
-
-  // Such a name is likely to be misspelled, and the right one would be finalized without its rows.
-  lacking = batch.assigned_outside(shorted, all_series)
-  if not lacking.is_empty() {
-    message = has_no_series(shorts_file, lacking)
-    fail Stop { message: "{message}, in which {assignments_file.display()} assigns contracts" }
-  }
-
-  all_series
-}
-
-fn read_csv<T: Owned>(file: Path, parse: fn(Str) -> T fails batch.Invalid) -> T {
-  text = read_whole_lines(file) catch io.Error(e) { fail Stop { message: "{e}" } }
-  parse(text) catch e { fail Stop { message: "{file.display()}: {e.message}" } }
-}
-
-// CSV doesn't need a last line ending, but without one a row that was cut short can still be valid.
-fn read_whole_lines(file: Path) -> Text {
-  contents = io.read(file)
-
-  // This comes before decoding, since the cut may be within a character.
-  if contents.last() is some(byte) and byte != '\n' {
-    message = "{file.display()}: its last line has no line ending, so it may be cut short"
-    fail Stop { message }
-  }
-
-  contents.into_text() else fail io.error(file, :not_utf8)
 }
