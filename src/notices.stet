@@ -1,21 +1,40 @@
-// What the members are sent for a release.
+// The notice command, which prints what the members are sent for a release.
 import csv
+import ./command_line { NoticeOptions }
 import ./lottery { Seed }
 import ./positions { Allocation }
 import ./results { Results, every_share }
 import ./shares { Share, is_as_drawn }
+import ./stops { Stop }
+import ./store
 
 // One member's part of one series. It lists only the accounts that get contracts.
-pub data Part { accounts: Allocation, seed: Seed? }
+data Part { accounts: Allocation, seed: Seed? }
 
 // The parts, by member and series.
-pub type Notice = Map<(Text, Text), Part>
+type Notice = Map<(Text, Text), Part>
 
 // The results were altered after this draw was released.
-pub data WrongDraw { series: Text, member: Text }
+data WrongDraw { series: Text, member: Text }
+
+pub fn print(options: NoticeOptions) -> u8 {
+  (path, number) = (options.results.path(), options.release)
+  results = store.peek(path)
+  notice = collect(results, number, options.member) catch draw {
+    fail store.damaged(path, "{draw.member}'s draw in {draw.series} doesn't match its seed")
+  }
+
+  if notice.is_empty() {
+    whose = if options.member is some(member) { " for {member}" } else { "" }
+    fail Stop { message: "there's no release {number}{whose}" }
+  }
+
+  stops.print(to_csv(number, notice), "the notice is incomplete")
+  0
+}
 
 // Returns the member's parts of the release, or everyone's. It's empty if there are none.
-pub fn collect(results: Results, release: Int, only_member: Text?) -> Notice {
+fn collect(results: Results, release: Int, only_member: Text?) -> Notice {
   // Each part comes from that member's own share, in that series and this release.
   claim if succeeds {
     every (member, series), part in result {
@@ -80,7 +99,7 @@ fn part_of(share: Share) -> Part {
   }
 }
 
-pub fn to_csv(release: Int, take notice: Notice) -> Text {
+fn to_csv(release: Int, take notice: Notice) -> Text {
   var writer = csv.Writer.for_programs(',', line_ending: :lf)
   writer.write_row(["release", "series", "member", "account", "contracts", "seed"])
   for ((member, series), part) in notice.into_list().sorted_by(entry => entry.0) {

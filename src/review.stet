@@ -1,14 +1,24 @@
-// The report that operations staff read.
+// The review command, and the report that it prints for operations staff.
 import printf
 import unicode
+import ./command_line { ReviewOptions }
 import ./results { Outcome, Results }
 import ./shares { Share }
+import ./stops { needs_attention }
+import ./store
 
-pub data Report { text: Text = "", wrong_draws: Int = 0 }
+pub fn print(options: ReviewOptions) -> u8 {
+  results = store.peek(options.results.path())
+  report = report_on(results, options.exceptions)
+  stops.print(report.text, "the report is incomplete")
+  if results.held_count() == 0 and report.wrong_draws == 0 { 0 } else { needs_attention }
+}
+
+data Report { text: Text = "", wrong_draws: Int = 0 }
 
 // Lists every series, or only what needs attention. Either way, it draws each random allocation
 // again from its recorded seed.
-pub fn report(results: Results, only_exceptions: Bool) -> Report {
+fn report_on(results: Results, only_exceptions: Bool) -> Report {
   var report = Report {}
   for name, outcome in results.series { report.add_series(name, outcome, only_exceptions) }
   report.add_line(summary(results))
