@@ -1,13 +1,16 @@
-// Runs the members' programs, several at a time, each with a time limit.
+// Runs the members' programs, several at a time, each with a time limit. timing.stet has the rules
+// for how long that is.
 //
 // Nothing slow belongs in this loop, since the programs may be waiting for it to feed or read them.
 import children { Children }
 import exec
 import logging
+import system
 import tasks
 import unix
 import ./positions { Assignment }
 import ./protocol
+import ./timing { Stopwatch, TimeLimit }
 import ./waker
 
 pub data Options { folder: Path, max_running: Int, timeout: Duration }
@@ -20,45 +23,28 @@ pub type Ending =
   | failed(cause: Text)       // the member's fault
   | incomplete(reason: Text)  // perhaps the clearing house's
 
-const bad_first_line = "its program can't be started: the file is there, so check its #! line"
-
 // How much of the end of a program's standard error is kept for the log.
 const error_bytes = 500
-
-// How long the processes that a program started may outlast it. One such as tee may still have its
-// answer.
-const helper_time = 1s
-
-// The loop comes round at least this often, unless the runner is stalled.
-const longest_wait = 10ms
-
-// The most of one stall that can pass for the programs' own time.
-const unnoticed_stall = longest_wait * 2
-
-// A read of this much may have found the pipe full, and its writer waiting.
-const backlog_bytes = 32_768
 
 // How many more times to try a start that's busy, before the cause is taken to be lasting.
 const start_retries = 2
 
-// How often to look for programs that have ended and left helpers, since there's no event for that.
-const look_every = 100ms
-
-// Measures the time that the runner has spent attending to its programs. It leaves out a stall, as
-// when the runner is suspended or nobody reads its log, which a member mustn't be timed out for.
-type Stopwatch { elapsed: Duration = 0s, updated_at: MonotonicTime }
-
-fn Stopwatch.update(edit self) {
-  now = Clock.monotonic()
-  @elapsed += min(now - @updated_at, unnoticed_stall)
-  @updated_at = now
-}
-
-// Leaves out all of the time since the last update.
-fn Stopwatch.skip(edit self) { @updated_at = Clock.monotonic() }
-
 // What a running program has written so far.
 type Written { room: Int, output: List<u8> = [], errors: List<u8> = [], is_too_long: Bool = false }
+
+// Returns false if the output is now too long.
+fn Written.add_output(edit self, bytes: [u8]) -> Bool {
+  if bytes.size > @room - @output.size { @is_too_long = true }
+  if not @is_too_long { @output.extend(bytes) }
+  not @is_too_long
+}
+
+fn Written.add_errors(edit self, bytes: [u8]) {
+  @errors = copy concat([@errors, bytes]).last_items(error_bytes)
+}
+
+// A program that's been started, until both it and its helpers have ended.
+type Running { limit: TimeLimit, written: Written }
 
 // A shutdown's signal may end a program before it reaches the runner, and that's not a crash. So an
 // ending only counts once the runner has gone this long without being canceled.
@@ -70,10 +56,8 @@ type Runner {
   jobs: [Job],
   options: Options,
   stopwatch: Stopwatch,
-  processes: Children<Int>,  // These and the next three are keyed by the job's index.
-  running: Map<Int, Written> = Map(),
-  deadlines: Map<Int, Duration> = Map(),  // by the stopwatch, for those that still have time
-  outlasted: Set<Int> = Set(),            // those that have ended, while their helpers haven't
+  processes: Children<Int>,  // This and the next are keyed by the job's index.
+  running: Map<Int, Running> = Map(),
   next_look: Duration = 0s,
   unconfirmed: Deque<Unconfirmed> = Deque(),
   endings: List<Ending>,
@@ -92,7 +76,7 @@ fn attend(jobs: [Job], options: Options) -> List<Ending> {
   var runner = Runner {
     jobs,
     options,
-    stopwatch: Stopwatch { updated_at: Clock.monotonic() },
+    stopwatch: Stopwatch.new(),
     processes: Children<Int>.new(max_queued_bytes: 0),  // A first send may be of any size.
     endings: List.filled(jobs.size, Ending.incomplete("the run was interrupted")),
   }
@@ -106,7 +90,7 @@ fn attend(jobs: [Job], options: Options) -> List<Ending> {
       // Starts take time, and the programs that are running mustn't wait for their input meanwhile.
       runner.wait(0s)
     } else {
-      runner.wait(longest_wait)
+      runner.wait(timing.longest_wait)
     }
 
     if not tasks.is_canceled() {
@@ -127,8 +111,10 @@ fn Runner.start(edit self, index: Int) {
   if not @processes.add(index, started) { panic("each job is started once") }
 
   @stopwatch.update()
-  @deadlines[index] = @stopwatch.elapsed + @options.timeout
-  @running[index] = Written { room: protocol.max_answer_bytes(job.assignment) }
+  @running[index] = Running {
+    limit: TimeLimit(@stopwatch, @options.timeout),
+    written: Written { room: protocol.max_answer_bytes(job.assignment) },
+  }
 
   // This is refused only if the program didn't start, which is reported as its exit.
   _ = @processes.send(index, protocol.write_request(job.series, job.assignment))
@@ -161,28 +147,30 @@ fn start_program(command: Command) -> exec.StartResult {
   started
 }
 
-// Feeds and reads the programs until there's an event, and times out those whose time is up.
+// Feeds and reads the programs until there's an event, or until one's time is up.
 fn Runner.wait(edit self, at_most: Duration) {
-  var limit = at_most
-  for _, deadline in @deadlines { limit = min(limit, deadline - @stopwatch.elapsed) }
-  tasks.limit_waits(max(limit, 0s), () => @processes.wait())
-
-  @stopwatch.update()
-  if @next_look <= @stopwatch.elapsed { @limit_helpers() }
-  for index in @deadlines.keys().filter(index => @deadlines[index] <= @stopwatch.elapsed) {
-    @deadlines.swap_remove(index)
-    @processes.set_time_limit(index, 0s)
+  var longest = at_most
+  for _, program in @running {
+    if program.limit.time_left(@stopwatch) is some(left) { longest = min(longest, left) }
   }
+
+  tasks.limit_waits(longest, () => @processes.wait())
+  @stopwatch.update()
+  @enforce_limits()
 }
 
-// Starts the helpers' time for each program that has ended since the last look.
-fn Runner.limit_helpers(edit self) {
-  @next_look = @stopwatch.elapsed + look_every
-  for index in @deadlines.keys() {
-    if not @outlasted.has(index) and @processes.child(index) is some(child) and has_ended(child) {
-      @outlasted.add(index)
-      @deadlines[index] = min(@deadlines[index], @stopwatch.elapsed + helper_time)
+fn Runner.enforce_limits(edit self) {
+  should_look = @next_look <= @stopwatch.elapsed
+  if should_look { @next_look = @stopwatch.elapsed + timing.look_every }
+
+  for index, edit program in @running {
+    if should_look {
+      program.limit.pass_to_helpers(@stopwatch, () => {
+        @processes.child(index) is some(child) and has_ended(child)
+      })
     }
+
+    if program.limit.expire_if_due(@stopwatch) { @processes.set_time_limit(index, 0s) }
   }
 }
 
@@ -196,20 +184,44 @@ fn Runner.handle_events(edit self) {
   while @processes.next() is some(event) {
     match event {
       :output(index, bytes) => @take_output(index, bytes)
-      :error(index, bytes) => @running[index].add_errors(bytes)
+      :error(index, bytes) => @running[index].written.add_errors(bytes)
       :writable(_) => {}
-      :exited(index, exit) => @finish(index, own_status(exit, @outlasted.swap_remove(index)))
+      :exited(index, exit) => @finish(index, exit)
     }
   }
 }
 
 fn Runner.take_output(edit self, index: Int, bytes: [u8]) {
-  if not @running[index].add_output(bytes) { @processes.stop(index) }
+  edit program = @running[index]
+  program.limit.refund_backlog(bytes.size)
+  if not program.written.add_output(bytes) { @processes.stop(index) }
+}
 
-  // A long answer may meet a stall at every read, and those would add up. The limit on output
-  // bounds what a program can gain by this.
-  if bytes.size >= backlog_bytes and edit @deadlines.get(index) is some(deadline) {
-    deadline += unnoticed_stall
+fn Runner.finish(edit self, index: Int, exit: exec.RunResult) {
+  Running { limit, written } = @running.swap_remove(index) else panic("a program exits once")
+  ending = if written.is_too_long {
+    Ending.failed("output rejected: {protocol.Rejection.too_long}")
+  } else {
+    status = own_status(exit, limit.is_for_helpers)
+    ending_of(@command_for(index), status, written.output, @options.timeout)
+  }
+
+  if ending is :failed(cause) {
+    // The log may have to wait for its reader.
+    @stopwatch.leave_out(() => log_failure(@jobs[index], cause, written.errors))
+  }
+
+  @unconfirmed.push_back(Unconfirmed {
+    index,
+    ending,
+    counts_at: @stopwatch.elapsed + confirm_after,
+  })
+}
+
+fn Runner.confirm_endings(edit self) {
+  while @unconfirmed.first() is some(oldest) and oldest.counts_at <= @stopwatch.elapsed {
+    Unconfirmed { index, ending, .. } = @unconfirmed.pop_front() else panic("it has a first")
+    @endings[index] = ending
   }
 }
 
@@ -223,61 +235,7 @@ fn own_status(exit: exec.RunResult, was_outlasted: Bool) -> exec.ExitStatus {
   }
 }
 
-// Returns false if the output is now too long.
-fn Written.add_output(edit self, bytes: [u8]) -> Bool {
-  if bytes.size > @room - @output.size { @is_too_long = true }
-  if not @is_too_long { @output.extend(bytes) }
-  not @is_too_long
-}
-
-fn Written.add_errors(edit self, bytes: [u8]) {
-  @errors = copy concat([@errors, bytes]).last_items(error_bytes)
-}
-
-fn Runner.finish(edit self, index: Int, status: exec.ExitStatus) {
-  written = @running.swap_remove(index) else panic("a program exits once")
-  @deadlines.swap_remove(index)
-  ending = if written.is_too_long {
-    Ending.failed("output rejected: {protocol.Rejection.too_long}")
-  } else if has_bad_interpreter(@command_for(index), status) {
-    Ending.incomplete(bad_first_line)
-  } else {
-    ending_of(status, written.output, @options.timeout)
-  }
-
-  if ending is :failed(cause) {
-    job = @jobs[index]
-    logging.warn("program failed", [
-      ("series", "{job.series}"),
-      ("member", "{job.assignment.member}"),
-      ("cause", "{cause}"),
-      ("stderr", "{written.errors.utf8_lossy().trim()}"),
-    ])
-    @stopwatch.skip()  // The log may have had to wait for its reader.
-  }
-
-  @unconfirmed.push_back(Unconfirmed {
-    index,
-    ending,
-    counts_at: @stopwatch.elapsed + confirm_after,
-  })
-}
-
-// The system gives the same errors for a program's file as for the interpreter that it names.
-fn has_bad_interpreter(command: Command, status: exec.ExitStatus) -> Bool {
-  if status is not :failed(:missing | :denied | :not_folder | :invalid) { return false }
-  exec.check_exists(command) catch _ { return false }
-  true
-}
-
-fn Runner.confirm_endings(edit self) {
-  while @unconfirmed.first() is some(oldest) and oldest.counts_at <= @stopwatch.elapsed {
-    Unconfirmed { index, ending, .. } = @unconfirmed.pop_front() else panic("it has a first")
-    @endings[index] = ending
-  }
-}
-
-fn ending_of(status: exec.ExitStatus, output: [u8], timeout: Duration) -> Ending {
+fn ending_of(command: Command, status: exec.ExitStatus, output: [u8], timeout: Duration) -> Ending {
   claim match status {
     :exited(0) => result is :answered(kept) and kept == output
     :exited(_) | :killed(_) | :timed_out | :needs_terminal => result is :failed(_)
@@ -290,8 +248,26 @@ fn ending_of(status: exec.ExitStatus, output: [u8], timeout: Duration) -> Ending
     :killed(signal) => :failed("crashed with signal {signal}")
     :timed_out => :failed("timed out after {timeout}")
     :needs_terminal => :failed("tried to use the terminal")
-    :not_runnable => :incomplete(bad_first_line)
-    :failed(cause) => :incomplete("its program can't be started: {cause}")
+    :failed(cause) if not is_about_interpreter(cause, command) => not_started("{cause}")
+    :failed(_) | :not_runnable => not_started("the file is there, so check its #! line")
     :canceled | :too_large => :incomplete("its program was stopped")
   }
+}
+
+fn not_started(cause: Str) -> Ending { :incomplete("its program can't be started: {cause}") }
+
+// The system gives the same errors for a program's file as for the interpreter that it names.
+fn is_about_interpreter(cause: system.FsError, command: Command) -> Bool {
+  if cause is not :missing | :denied | :not_folder | :invalid { return false }
+  exec.check_exists(command) catch _ { return false }
+  true
+}
+
+fn log_failure(job: Job, cause: Str, errors: [u8]) {
+  logging.warn("program failed", [
+    ("series", "{job.series}"),
+    ("member", "{job.assignment.member}"),
+    ("cause", "{cause}"),
+    ("stderr", "{errors.utf8_lossy().trim()}"),
+  ])
 }
