@@ -3,10 +3,10 @@
 import io
 import ./batch { Series }
 import ./results { Results }
-import ./selection
+import ./selection { Selection }
 import ./stops { Stop }
 
-pub fn read_batch(assignments_file: Path, shorts_file: Path, only: [Text]) -> List<Series> {
+pub fn read_batch(assignments_file: Path, shorts_file: Path, selected: Selection) -> List<Series> {
   var shorts = read_csv(shorts_file, batch.read_shorts)
   shorted = batch.series_names(shorts)
   all_series = read_csv(assignments_file, text => batch.read_assignments(text, edit shorts))
@@ -18,7 +18,7 @@ pub fn read_batch(assignments_file: Path, shorts_file: Path, only: [Text]) -> Li
     fail Stop { message: "{message}, in which {assignments_file.display()} assigns contracts" }
   }
 
-  unknown = selection.unknown_names(only, all_series)
+  unknown = selected.unknown_names(all_series)
   if not unknown.is_empty() {
     fail Stop { message: has_no_series(assignments_file, unknown) }
   }

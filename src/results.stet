@@ -160,11 +160,9 @@ fn Finalized.is_for(self, series: Series) -> Bool {
   })
 }
 
-// Lists a series as held back, unless it already has an outcome. Returns whether it was new.
-pub fn Results.enter(edit self, name: Str, reason: Str) -> Bool {
-  if @series.has(name) { return false }
-  @series[name] = :held_back(HeldBack { reasons: [reason] })
-  true
+// Lists a series as held back, unless it already has an outcome.
+pub fn Results.enter(edit self, name: Str, reason: Str) {
+  if not @series.has(name) { @series[name] = :held_back(HeldBack { reasons: [reason] }) }
 }
 
 // A series that's being finalized. It has to end in `commit` or `hold_back`.

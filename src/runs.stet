@@ -23,7 +23,8 @@ pub fn run(options: RunOptions) -> u8 {
 }
 
 fn finalize_batch(options: RunOptions) -> u8 {
-  all_series = input.read_batch(options.assignments.path(), options.shorts.path(), options.only)
+  selected = Selection(options.only)
+  all_series = input.read_batch(options.assignments.path(), options.shorts.path(), selected)
   path = options.results.path()
   locked = store.lock(path)
   var results = locked.load() else Results.new()
@@ -37,14 +38,9 @@ fn finalize_batch(options: RunOptions) -> u8 {
     }
   }
 
-  selected = Selection(options.only)
-  settling.enter_all(edit results, all_series, selected)
-  pending = all_series.filter(series => {
-    selected.has(series.name) and not results.is_finalized(series.name)
-  })
-
-  prove batch.has_distinct_names(pending)
-  settling.settle_all(edit results, pending, run_programs(pending, options))
+  settling.log_left_out(results, all_series, selected)
+  endings = run_programs(settling.pending_in(all_series, results, selected), options)
+  settling.settle_batch(edit results, all_series, selected, endings)
   prove keeps_outcomes(before, results)
   prove every series in all_series {
     if before.is_finalized(series.name) {
@@ -60,12 +56,12 @@ fn finalize_batch(options: RunOptions) -> u8 {
   if results.held_count() == 0 { 0 } else { needs_attention }
 }
 
-fn run_programs(all_series: [Series], options: RunOptions) -> List<Ending> {
+fn run_programs(pending: [Series], options: RunOptions) -> List<Ending> {
   limits = programs.Options {
     folder: options.programs.path(),
     max_running: options.jobs,
     timeout: options.timeout,
   }
 
-  programs.run_all(settling.jobs_for(all_series), limits)
+  programs.run_all(settling.jobs_for(pending), limits)
 }

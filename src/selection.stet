@@ -11,7 +11,7 @@ pub spec fn are_known(only: [Text], all_series: [Series]) -> Bool {
   }
 }
 
-pub type Selection { names: Set<Text> }
+pub type Selection { pub readonly names: Set<Text> }
 
 pub fn Selection.new(only: [Text]) -> Selection {
   claim every name: Text { result.has(name) == is_asked_for(only, name) }
@@ -22,16 +22,11 @@ pub fn Selection.new(only: [Text]) -> Selection {
 pub fn Selection.has(self, name: Str) -> Bool { @names.is_empty() or @names.has(name) }
 
 // Returns each name that no series in the batch has, once.
-pub fn unknown_names(only: [Text], all_series: [Series]) -> List<Text> {
-  claim result.is_empty() == are_known(only, all_series)
-
-  known = Set.of(all_series.map(series => copy series.name))
-  var unknown = Set<Text>()
-  for at, given in only {
-    invariant unknown.is_empty() == are_known(only[..at], all_series)
-
-    if not known.has(given.trim()) { unknown.add(given.trim()) }
+pub fn Selection.unknown_names(self, all_series: [Series]) -> List<Text> {
+  claim result.is_empty() == every name in @names {
+    any series in all_series { series.name == name }
   }
 
-  unknown.keys()
+  known = Set.of(all_series.map(series => copy series.name))
+  @names.keys().filter(name => not known.has(name))
 }

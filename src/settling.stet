@@ -11,76 +11,97 @@ import ./shares { Fallback, Share, is_as_drawn, is_as_given, is_fresh }
 
 const not_named = "it hasn't been run, since --only didn't name it"
 
-// Holds back each series that has no outcome yet, so that one that isn't run isn't dropped. Those
-// that are selected will be settled, and are only entered here to keep the batch's order.
-pub fn enter_all(edit results: Results, all_series: [Series], selected: Selection) {
-  claim every series in all_series { results.series.has(series.name) }
-  claim every name: Text {
-    identical(results.series.get(name), (old results).series.get(name))
-      or (not (old results).series.has(name) and results.series.get(name) is some(:held_back(_)))
-  }
+// Returns the series whose programs have to be run.
+pub fn pending_in(all_series: [Series], results: Results, selected: Selection) -> List<Series> {
+  all_series.filter(series => is_pending(series, results, selected))
+}
 
+fn is_pending(series: Series, results: Results, selected: Selection) -> Bool {
+  selected.has(series.name) and not results.is_finalized(series.name)
+}
+
+// Logs each series that `settle_batch` will hold back for not being named. It's a step of its own
+// so that the operator sees these at once, and not after the programs have ended.
+pub fn log_left_out(results: Results, all_series: [Series], selected: Selection) {
   for series in all_series {
-    is_new = results.enter(series.name, not_named)
-    if is_new and not selected.has(series.name) { log_held_back(series.name, not_named) }
+    if not selected.has(series.name) and not results.series.has(series.name) {
+      log_held_back(series.name, not_named)
+    }
   }
 }
 
-// Returns a job for each assignment, in the order that `settle_all` expects their endings.
-pub fn jobs_for(all_series: [Series]) -> List<Job> {
-  claim are_jobs_for(result, all_series)
+// Returns a job for each assignment, in the order that `settle_batch` expects their endings.
+pub fn jobs_for(pending: [Series]) -> List<Job> {
+  claim are_jobs_for(result, pending)
   claim every job in result {
-    any series in all_series { job.series == series.name }
+    any series in pending { job.series == series.name }
   }
 
-  all_series.flat_map(series => {
+  pending.flat_map(series => {
     series.assignments.map(assignment => Job { series: series.name, assignment })
   })
 }
 
-pub spec fn are_jobs_for(jobs: [Job], all_series: [Series]) -> Bool {
-  jobs.size == job_count(all_series) and every at, series in all_series {
+pub spec fn are_jobs_for(jobs: [Job], pending: [Series]) -> Bool {
+  jobs.size == job_count(pending) and every at, series in pending {
     every i, assignment in series.assignments {
-      jobs.get(job_count(all_series[..at]) + i) is some(job)
+      jobs.get(job_count(pending[..at]) + i) is some(job)
         and job.series == series.name
         and job.assignment == assignment
     }
   }
 }
 
-pub spec fn job_count(all_series: [Series]) -> Int {
-  all_series.sum(series => series.assignments.size)
-}
+pub spec fn job_count(pending: [Series]) -> Int { pending.sum(series => series.assignments.size) }
 
-// `endings` says how each of the batch's jobs ended.
-pub fn settle_all(edit results: Results, all_series: [Series], endings: [Ending]) {
-  proved require endings.size == job_count(all_series), batch.has_distinct_names(all_series)
-  proved require every series in all_series { not results.is_finalized(series.name) }
+// Settles each pending series from `endings`, which says how each of their jobs ended. Any other
+// series keeps its outcome, or is held back if it has none. This goes through the whole batch, so
+// that the results list it in order.
+pub fn settle_batch(
+  edit results: Results,
+  all_series: [Series],
+  selected: Selection,
+  endings: [Ending],
+) {
+  proved require batch.has_distinct_names(all_series)
+  proved require endings.size == job_count(pending_in(all_series, results, selected))
 
-  claim are_settled(results, all_series, endings)
+  claim are_settled(results, pending_in(all_series, old results, selected), endings)
   claim adds_only_fresh(old results, results)
+  claim every series in all_series { results.series.has(series.name) }
   claim every name: Text {
-    all_series.any(series => series.name == name)
+    (selected.has(name)
+        and not (old results).is_finalized(name)
+        and all_series.any(series => series.name == name))
       or identical(results.series.get(name), (old results).series.get(name))
+      or (not (old results).series.has(name) and results.series.get(name) is some(:held_back(_)))
   }
 
   var start = 0
   for at, series in all_series {
-    invariant start == job_count(all_series[..at])
+    invariant every later in all_series[at..] {
+      identical(results.series.get(later.name), (old results).series.get(later.name))
+    }
+
+    invariant start == job_count(pending_in(all_series[..at], old results, selected))
 
     // The names differ, so settling a series leaves the earlier ones alone.
-    invariant are_settled(results, all_series[..at], endings)
+    invariant are_settled(results, pending_in(all_series[..at], old results, selected), endings)
 
-    end = start + series.assignments.size
-    settle(edit results, series, endings[start..end])
-    start = end
+    if is_pending(series, results, selected) {
+      end = start + series.assignments.size
+      settle(edit results, series, endings[start..end])
+      start = end
+    } else {
+      results.enter(series.name, not_named)
+    }
   }
 }
 
 // Whether each series has the outcome that's due for the endings of its own jobs.
-pub spec fn are_settled(results: Results, all_series: [Series], endings: [Ending]) -> Bool {
-  every at, series in all_series {
-    start = job_count(all_series[..at])
+pub spec fn are_settled(results: Results, pending: [Series], endings: [Ending]) -> Bool {
+  every at, series in pending {
+    start = job_count(pending[..at])
     end = start + series.assignments.size
     0 <= start
       and end <= endings.size
