@@ -1,3 +1,4 @@
+import unicode
 import ./protocol
 
 const assignments_header = "series,member,contracts\n"

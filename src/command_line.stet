@@ -1,6 +1,6 @@
 // The commands and their options. The comments below are what --help prints.
 import cli
-import ./batch
+import ./names { PersonName }
 
 // Divides assigned option contracts among each clearing member's customers.
 pub type Command =
@@ -26,9 +26,9 @@ pub data ReviewOptions {
 }
 
 pub data SignOptions {
-  results: cli.File,     // where a run kept its results
-  member: Text,          // whose draws to sign off
-  by: batch.SeriesName,  // who checked them
+  results: cli.File,  // where a run kept its results
+  member: Text,       // whose draws to sign off
+  by: PersonName,     // who checked them
 }
 
 pub data ReleaseOptions {

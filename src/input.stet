@@ -2,6 +2,7 @@
 // though batch.stet says what makes a heading or a row invalid.
 import io
 import ./batch { Series }
+import ./csv_rows
 import ./results { Results }
 import ./selection { Selection }
 import ./stops { Stop }
@@ -34,7 +35,7 @@ pub fn refuse_other_batch(all_series: [Series], results: Results, results_path: 
   }
 }
 
-fn read_csv<T: Owned>(file: Path, parse: fn(Str) -> T fails batch.Invalid) -> T {
+fn read_csv<T: Owned>(file: Path, parse: fn(Str) -> T fails csv_rows.Invalid) -> T {
   contents = io.read(file) catch e { fail Stop { message: "{e}" } }
 
   // CSV doesn't need a last line ending, but without one a row that was cut short can still be
