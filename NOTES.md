@@ -3,7 +3,7 @@
 ## Rules that must always hold
 1. A series is finalized only when each member's allocations are non-negative, name only that member's accounts and sum exactly to the contracts it was assigned.
 2. No customer is allocated more than their open short position, whether by a draw or by the member's own program.
-3. A random allocation always sums to the assignment, and the same seed gives the same result, in every later release too.
+3. A random allocation always sums to the assignment, and the same seed gives the same result, in every later version of this program too.
 4. A program that times out, crashes or fails the checks gets a random allocation, with its seed recorded. A program that answers correctly keeps its answer, however the runner is stalled.
 5. Every series in a batch ends up finalized or held back. None is dropped.
 6. A finalized series never changes, except that its allocations are signed off and released. Neither of those is ever undone or replaced.

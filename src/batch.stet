@@ -10,12 +10,12 @@ pub data Series {
   name: Text,
   assignments: List<Assignment>,
 
-  // Each member's open short position, if the clearing house gave them. They aren't part of an
-  // assignment, so they have no bearing on a series that's already finalized.
+  // What the column `open` says each member's shorts add up to, if the file has it. These aren't
+  // part of an assignment, so they have no bearing on a series that's already finalized.
   stated_open: Map<Text, Contracts> = Map(),
 }
 
-// Whether each member's shorts add up to exactly its open position, where that's given.
+// Whether each member's shorts add up to exactly its `open`, where that's given.
 pub spec fn is_reconciled(series: Series) -> Bool {
   every assignment in series.assignments {
     if series.stated_open.get(assignment.member) is some(open) {
@@ -39,11 +39,11 @@ data ShortRow is csv.Csv {
   contracts: Contracts,
 }
 
-// Every member's open shorts, by series and member.
-pub type OpenShorts = Map<(Text, Text), Shorts>
+// Every member's shorts, by series and member.
+pub type AllShorts = Map<(Text, Text), Shorts>
 
-pub fn read_shorts(text: Str) -> OpenShorts {
-  var all = OpenShorts()
+pub fn read_shorts(text: Str) -> AllShorts {
+  var all = AllShorts()
   each_row<ShortRow>(csv_rows.read_headings(text), (reader, row) => {
     edit shorts = all.get_or_insert((row.series, row.member), Shorts())
     if shorts.has(row.account) {
@@ -57,12 +57,12 @@ pub fn read_shorts(text: Str) -> OpenShorts {
   all
 }
 
-pub fn series_names(open_shorts: OpenShorts) -> Set<Text> {
+pub fn series_names(all_shorts: AllShorts) -> Set<Text> {
   claim every name in result {
-    any key in open_shorts.keys() { key.0 == name }
+    any key in all_shorts.keys() { key.0 == name }
   }
 
-  Set.of(open_shorts.keys().map(key => copy key.0))
+  Set.of(all_shorts.keys().map(key => copy key.0))
 }
 
 // Returns the series that aren't among `known`, though contracts are assigned in them.
@@ -77,8 +77,8 @@ pub fn assigned_outside(known: Set<Text>, all_series: [Series]) -> List<Text> {
 }
 
 // Returns the series in the order that they first appear. Each assignment's shorts are moved out of
-// `open_shorts`.
-pub fn read_assignments(text: Str, edit open_shorts: OpenShorts) -> List<Series> {
+// `all_shorts`.
+pub fn read_assignments(text: Str, edit all_shorts: AllShorts) -> List<Series> {
   claim if succeeds { has_distinct_names(result) }
 
   headed = csv_rows.read_headings(text)
@@ -94,7 +94,7 @@ pub fn read_assignments(text: Str, edit open_shorts: OpenShorts) -> List<Series>
       fail Invalid { message: "line {line}: {member} already has an assignment in {series}" }
     }
 
-    shorts = open_shorts.swap_remove((series, member)) else Shorts()
+    shorts = all_shorts.swap_remove((series, member)) else Shorts()
     assignment = Assignment.of(member, contracts, shorts)
       else fail Invalid { message: "line {line}: {member}'s shorts are too large to add up" }
     edit entry = by_series.get_or_insert(series, Series { name: series, assignments: [] })

@@ -5,8 +5,8 @@ const assignments_header = "series,member,contracts\n"
 const shorts_header = "series,member,account,contracts\n"
 
 fn read_batch(assignments: Str, shorts: Str) -> List<Series> {
-  var open_shorts = read_shorts(shorts_header + shorts)
-  read_assignments(assignments_header + assignments, edit open_shorts)
+  var all_shorts = read_shorts(shorts_header + shorts)
+  read_assignments(assignments_header + assignments, edit all_shorts)
 }
 
 fn problem_with(assignments: Str = "", shorts: Str = "") -> Text {
@@ -20,7 +20,7 @@ test "each assignment gets only its own member's shorts in its own series" {
     "B,M1,zed,5\nA,M1,ann,6\nB,M1,ann,7\nA,M2,ann,8\nC,M2,bob,9\n",
   )
   found = batch.flat_map(series => series.assignments.map(assignment => {
-    shorts = assignment.shorts.map((account, open) => "{account}={open}").join(",")
+    shorts = assignment.shorts.map((account, short) => "{account}={short}").join(",")
     "{series.name} {assignment.member} {assignment.contracts} [{shorts}]"
   }))
 
@@ -33,8 +33,8 @@ test "columns are found by name, and spaces around a cell are dropped" {
 }
 
 fn read_without_shorts(assignments: Str) -> List<Series> {
-  var open_shorts = OpenShorts()
-  read_assignments(assignments, edit open_shorts)
+  var all_shorts = AllShorts()
+  read_assignments(assignments, edit all_shorts)
 }
 
 test "each member's open position is kept with its own series, if there's such a column" {

@@ -10,14 +10,15 @@ pub spec fn is_sound(allocation: Allocation, assignment: Assignment) -> Bool {
 
 pub type Flaw =
   | unknown_account(Text)
-  | over_short(account: Text, contracts: Contracts, open: Contracts)
+  | over_short(account: Text, contracts: Contracts, short: Contracts)
   | wrong_total(total: Contracts, assigned: Contracts)
 
 Flaw is Shown {
   fn text(self) -> Text {
     match self {
       :unknown_account(account) => "{account} isn't one of the member's accounts in this series"
-      :over_short(account, contracts, open) => "{account} is given {contracts} but is short {open}"
+      :over_short(account, contracts, short) =>
+        "{account} is given {contracts} but is short {short}"
       :wrong_total(total, assigned) => "the total is {total} but {assigned} were assigned"
     }
   }
@@ -27,8 +28,8 @@ pub fn find_flaw(allocation: Allocation, assignment: Assignment) -> Flaw? {
   claim (result is none) == is_sound(allocation, assignment)
 
   for account, contracts in allocation {
-    open = assignment.shorts.get(account) else return :unknown_account(account)
-    if contracts > open { return :over_short(account, contracts, open) }
+    short = assignment.shorts.get(account) else return :unknown_account(account)
+    if contracts > short { return :over_short(account, contracts, short) }
   }
 
   total = positions.total(allocation) else panic("it's at most the shorts' total, which fits")

@@ -1,4 +1,4 @@
-// The random allocation. It's a lottery in which every open short contract is one ticket.
+// The random allocation. It's a lottery in which every short contract is one ticket.
 //
 // Recorded seeds are drawn again at review, so a change to which numbers are drawn, or to their
 // order, would make earlier results fail it.
@@ -9,7 +9,7 @@ import ./positions { Allocation, Contracts, Shorts }
 pub const seed_count = 1_000_000_000_000_000
 pub type Seed = Int where 0 <= it < seed_count
 
-// Picks `assigned` of the open contracts, with every choice of that many equally likely.
+// Picks `assigned` of the short contracts, with every choice of that many equally likely.
 pub fn allocate(shorts: Shorts, assigned: Contracts, seed: Seed) -> Allocation uses nothing {
   proved require assigned <= shorts.values().sum() <= Int.max_value()
 
@@ -29,11 +29,11 @@ pub fn allocate(shorts: Shorts, assigned: Contracts, seed: Seed) -> Allocation u
     invariant every later in accounts[at..] { not allocation.has(later.key) }
     invariant every account, n in allocation { shorts.has(account) and n <= shorts[account] }
 
-    open = entry.value
-    won = count_winners(edit rng, open, winners, tickets)
+    short = entry.value
+    won = count_winners(edit rng, short, winners, tickets)
     allocation[entry.key] = won
     winners -= won
-    tickets -= open
+    tickets -= short
   }
 
   allocation

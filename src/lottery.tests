@@ -43,10 +43,10 @@ test "assigning nothing or everything leaves no choice" (seed: Seed) {
   expect draw(Shorts(), 0, seed).is_empty()
 }
 
-test "the order of the accounts doesn't affect the result" (opens: List<u8>, seed: Seed) {
+test "the order of the accounts doesn't affect the result" (shorts: List<u8>, seed: Seed) {
   var forward = Shorts(), backward = Shorts()
-  for at, open in opens { forward["account{at}"] = open }
-  for at, open in reverse opens { backward["account{at}"] = open }
+  for at, short in shorts { forward["account{at}"] = short }
+  for at, short in reverse shorts { backward["account{at}"] = short }
   assigned = forward.values().sum() / 2
   expect draw(forward, assigned, seed) == draw(backward, assigned, seed)
 }

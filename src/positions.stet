@@ -25,10 +25,10 @@ pub fn Assignment.of(take member: Text, contracts: Contracts, take shorts: Short
   Assignment { member, contracts, shorts }
 }
 
-pub fn Assignment.open_contracts(self) -> Contracts { @shorts.values().sum() }
+pub fn Assignment.total_short(self) -> Contracts { @shorts.values().sum() }
 
 // Whether the member's customers are short enough contracts for any allocation to be right.
-pub fn Assignment.is_covered(self) -> Bool { @contracts <= @open_contracts() }
+pub fn Assignment.is_covered(self) -> Bool { @contracts <= @total_short() }
 
 // Returns none if the total is more than an Int can hold.
 pub fn total(by_account: Map<Text, Contracts>) -> Contracts? {

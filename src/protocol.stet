@@ -27,7 +27,7 @@ Rejection is Shown {
 // Returns the program's input.
 pub fn write_request(series: Str, assignment: Assignment) -> Text {
   var request = "series {series}\nmember {assignment.member}\nassigned {assignment.contracts}\n"
-  for account, open in assignment.shorts { request.add("short {account} {open}\n") }
+  for account, short in assignment.shorts { request.add("short {account} {short}\n") }
   request
 }
 

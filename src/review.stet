@@ -75,9 +75,9 @@ fn Report.add_share(edit self, share: Share, is_wrong: Bool) {
   if share.release is some(number) { @add_line("    in release {number}") }
 
   var rows: List<List<Text>> = [["account", "short", "allocated"]]
-  for account, open in share.assignment.shorts {
+  for account, short in share.assignment.shorts {
     // A program may leave out an account that gets nothing.
-    rows.push([account, "{open}", "{share.allocation.get(account) else 0}"])
+    rows.push([account, "{short}", "{share.allocation.get(account) else 0}"])
   }
 
   for line in unicode.format_table(rows, [:left, :right, :right]).lines() {

@@ -2,7 +2,7 @@
 import server/scenarios { CommandResult, run_command, start_command, write_file }
 import ./saved_night { cedar_cause, run_release, sign_birch, sign_cedar, spoil_draw, with_night }
 import ./scenes {
-  first_release, install, refused, run_batch, run_review, saved, shorts, with_batch,
+  first_version, install, refused, run_batch, run_review, saved, shorts, with_batch,
 }
 
 with scenarios
@@ -59,9 +59,9 @@ test "the review notices a random allocation that its seed doesn't give" {
   })
 }
 
-test "results that the first release saved still pass the review" {
+test "results that the first version saved still pass the review" {
   with_batch(() => {
-    write_file("out/results.json", first_release)
+    write_file("out/results.json", first_version)
     review = run_command(run_review)
     expect review.exit_code == 0 and review.stdout.ends_with("\n2 series finalized, 0 held back\n")
     expect review.stdout.count("allocated at RANDOM") == 2
@@ -74,7 +74,7 @@ test "the review draws every seed again, and marks just the allocations that don
       (`"B-7":8,"B-9":4`, `"B-7":9,"B-9":3`, "  BIRCH:"),
       (`"C-1":14,"C-2":16`, `"C-1":16,"C-2":14`, "  CEDAR:"),
     )
-    write_file("out/results.json", first_release.replace(honest, altered))
+    write_file("out/results.json", first_version.replace(honest, altered))
     review = run_command(run_review)
     expect review.exit_code == 1 and review.stdout.count("WRONG") == 1
     expect review.stdout.cut_text("\n    WRONG").0.lines().last() is some(line)
@@ -85,7 +85,7 @@ test "the review draws every seed again, and marks just the allocations that don
 
 test "a review that can't be printed says so" {
   with_batch(() => {
-    write_file("out/results.json", first_release)
+    write_file("out/results.json", first_version)
     process = start_command(run_review, has_piped_output: true)
     process.close_output()
     expect process.wait_for_exit(10s) == 3

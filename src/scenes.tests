@@ -10,8 +10,8 @@ with scenarios
 pub const run_batch = "run --assignments a.csv --shorts s.csv --programs /bin --results out"
 pub const run_review = "review --results out"
 
-// The first release saved this for the batch in example/. Don't make it again.
-pub const first_release: [u8] = embed "golden/first_release.json"
+// The first version of this program saved this for the batch in example/. Don't make it again.
+pub const first_version: [u8] = embed "golden/first_version.json"
 
 // Starts with these two input files, no results and no programs.
 pub fn with_input(assignments_csv: Str, shorts_csv: Str, scene: fn()) {

@@ -127,10 +127,10 @@ spec fn is_due_outcome(outcome: Outcome, series: Series, endings: [Ending]) -> B
 }
 
 spec fn can_allocate(series: Series, assignment: Assignment, ending: Ending) -> Bool {
-  short = assignment.shorts.values().sum()
-  assignment.contracts <= short
+  total_short = assignment.shorts.values().sum()
+  assignment.contracts <= total_short
     and ending is not :incomplete(_)
-    and if series.stated_open.get(assignment.member) is some(open) { short == open }
+    and if series.stated_open.get(assignment.member) is some(open) { total_short == open }
 }
 
 // A right answer is kept, and anything else is replaced by a draw. Neither is signed off or
@@ -189,13 +189,15 @@ fn decide(series: Series, assignment: Assignment, ending: Ending) -> Decision {
     share.assignment == assignment and is_due_share(share, ending)
   }
 
-  short = assignment.open_contracts()
-  if series.stated_open.get(assignment.member) is some(open) and short != open {
-    return :blocked("it has {open} open but its customers are short {short}")
+  total_short = assignment.total_short()
+  if series.stated_open.get(assignment.member) is some(open) and total_short != open {
+    return :blocked("it has {open} open but its customers are short {total_short}")
   }
 
   if not assignment.is_covered() {
-    return :blocked("it's assigned {assignment.contracts} but its customers are short {short}")
+    return :blocked(
+      "it's assigned {assignment.contracts} but its customers are short {total_short}"
+    )
   }
 
   match ending {

@@ -3,7 +3,7 @@ import file_details
 import io
 import tasks
 import server/scenarios { read_file, run_command, start_command, write_file }
-import ./scenes { first_release, install, run_batch, run_review, saved, shorts, with_batch }
+import ./scenes { first_version, install, run_batch, run_review, saved, shorts, with_batch }
 
 with scenarios
 
@@ -18,7 +18,7 @@ test "damaged results aren't overwritten" {
 // If the field were skipped, the review would show a draw as the program's own allocation.
 test "a field that no run writes is damage" {
   with_batch(() => {
-    write_file("out/results.json", first_release.replace(`"fallback"`, `"fall_back"`))
+    write_file("out/results.json", first_version.replace(`"fallback"`, `"fall_back"`))
     review = run_command(run_review)
     expect review.exit_code == 2 and review.stderr.contains("are damaged")
   })

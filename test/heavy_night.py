@@ -7,7 +7,7 @@ SERIES, MEMBERS = 2600, 100
 
 
 def share(member):
-    # All that's open is assigned, so every seed gives this allocation.
+    # The whole short is assigned, so every seed gives this allocation.
     shorts = {f"M{member}-1": 500}
     assignment = {"member": f"M{member}", "contracts": 500, "shorts": shorts}
     fallback = {"fallback": {"cause": "crashed", "seed": member}} if member % 2 else {}
