@@ -1,10 +1,9 @@
 // The run command, which finalizes or holds back each series in a batch.
 import sockets
 import tasks
-import ./batch { Series }
 import ./command_line { RunOptions }
 import ./input
-import ./programs { Ending }
+import ./programs { Ending, Job }
 import ./results { Results, is_finalized_as, keeps_outcomes }
 import ./review
 import ./selection { Selection }
@@ -39,8 +38,8 @@ fn finalize_batch(options: RunOptions) -> u8 {
   }
 
   settling.log_left_out(results, all_series, selected)
-  endings = run_programs(settling.pending_in(all_series, results, selected), options)
-  settling.settle_batch(edit results, all_series, selected, endings)
+  jobs = settling.jobs_for(settling.pending_in(all_series, results, selected))
+  settling.settle_batch(edit results, all_series, selected, run_programs(jobs, options))
   prove keeps_outcomes(before, results)
   prove every series in all_series {
     if before.is_finalized(series.name) {
@@ -56,12 +55,12 @@ fn finalize_batch(options: RunOptions) -> u8 {
   if results.held_count() == 0 { 0 } else { needs_attention }
 }
 
-fn run_programs(pending: [Series], options: RunOptions) -> List<Ending> {
+fn run_programs(jobs: [Job], options: RunOptions) -> List<Ending> {
   limits = programs.Options {
     folder: options.programs.path(),
     max_running: options.jobs,
     timeout: options.timeout,
   }
 
-  programs.run_all(settling.jobs_for(pending), limits)
+  programs.run_all(jobs, limits)
 }
