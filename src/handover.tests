@@ -271,7 +271,8 @@ test "results that have release 2 but no release 1 are damaged" {
     results = `{"series":{"XYZ 45P":{"status":"finalized","at":"2027-01-07T12:30:56.783014Z",`
       + `"shares":[{"assignment":{"member":"ACME","contracts":5,"shorts":{"A1":5}},`
       + `"allocation":{"A1":5},"release":2},`
-      + `{"assignment":{"member":"DELTA","contracts":1,"shorts":{"D1":4}},"allocation":{"D1":1}}]}}}`
+      + `{"assignment":{"member":"DELTA","contracts":1,"shorts":{"D1":4}},`
+      + `"allocation":{"D1":1}}]}}}`
     write_file("out/results.json", results)
     expect run_command(run_release)
       == refused("the results in out are damaged: a release is missing")

@@ -33,7 +33,7 @@ fn main() -> u8 {
   }
 }
 
-// What a run needs of its input.
+// ---- What a run needs of its input
 
 // A run starts no program and writes nothing unless both files were read, and neither stops in the
 // middle of a line.
@@ -76,7 +76,7 @@ claim before programs.run_all(jobs, _) {
     and every job in jobs { is_asked_for(options.only, job.series) }
 }
 
-// What any command may save.
+// ---- What any command may save
 
 // Only a command that has locked the folder writes there, and only by saving its results. That says
 // nothing about what the members' programs do.
@@ -131,7 +131,7 @@ claim before Locked.save(locked, saved) {
     })
 }
 
-// What a run saves.
+// ---- What a run saves
 
 // Each series in the batch was finalized before, from the same input, or is settled from the
 // endings of its own jobs, or wasn't asked for and is held back, with any reasons that it had.

@@ -1,4 +1,5 @@
-// Turns the way that each member's program ended into a series that's finalized or held back.
+// Chooses the series whose programs are run, and turns the way that each program ended into a
+// series that's finalized or held back.
 import logging
 import ./batch { Series }
 import ./lottery
@@ -69,6 +70,8 @@ pub fn settle_batch(
   claim are_settled(results, pending_in(all_series, old results, selected), endings)
   claim adds_only_fresh(old results, results)
   claim every series in all_series { results.series.has(series.name) }
+
+  // A series that isn't pending is left as it was, or else is new and is held back.
   claim every name: Text {
     (selected.has(name)
         and not (old results).is_finalized(name)
